@@ -1,0 +1,88 @@
+// A song is a row of tiles, one to a beat. This file has the five sounds of the gully, and the only
+// way in which a song can change.
+
+pub table Sound | title: Str        | is_machine: Bool | score: Str {
+  jackhammer    | "jackhammer"      | true             | "HHH.HH.HHH..H.H.HHH"
+  truck         | "reversing truck" | true             | "B..B..B..B..B..B..B"
+  chainsaw      | "chainsaw"        | true             | "SS...SS...SSSSSSSSS"
+  creek         | "creek"           | false            | "prsrp.rsrpr"
+  rain          | "rain"            | false            | "d.zz.d.z.dz"
+}
+
+// What one tile sounds like. A rest is a silent beat.
+pub type Tone = rest | hammer | beep | saw | pool | ripple | spray | drop | drizzle
+
+table tone_for(letter: u8) -> Tone {
+  'H'  => :hammer
+  'B'  => :beep
+  'S'  => :saw
+  'p'  => :pool
+  'r'  => :ripple
+  's'  => :spray
+  'd'  => :drop
+  'z'  => :drizzle
+  else => :rest
+}
+
+pub table source_of(tone: Tone) -> Sound? {
+  :rest                      => none
+  :hammer                    => some(:jackhammer)
+  :beep                      => some(:truck)
+  :saw                       => some(:chainsaw)
+  :pool or :ripple or :spray => some(:creek)
+  :drop or :drizzle          => some(:rain)
+}
+
+fn original_tiles(sound: Sound) -> List<Tone> { sound.score.bytes.map(tone_for) }
+
+pub spec fn have_same_rhythm(a: [Tone], b: [Tone]) -> Bool {
+  a.size == b.size and every beat in 0..a.size { (a[beat] == :rest) == (b[beat] == :rest) }
+}
+
+pub spec fn differ_by_one_at_most(a: [Tone], b: [Tone]) -> Bool {
+  a.size == b.size and every i in 0..a.size {
+    every j in 0..i { a[i] == b[i] or a[j] == b[j] }
+  }
+}
+
+pub type Song { pub readonly sound: Sound, pub readonly tiles: List<Tone> }
+  // The original rhythm always survives.
+  claim have_same_rhythm(@tiles, original_tiles(@sound))
+  // The machine is never quite forgotten, so the jackhammer keeps an orange square.
+  claim any beat in 0..@tiles.size { source_of(@tiles[beat]) == @sound }
+
+// The sound as it first rang out.
+pub fn Song.new(sound: Sound) -> Song {
+  claim result.sound == sound
+  claim every tone in result.tiles { tone == :rest or source_of(tone) == sound }
+
+  Song { sound, tiles: original_tiles(sound) }
+}
+
+pub fn Song.count_from(self, source: Sound) -> Int {
+  @tiles.count(tone => source_of(tone) == source)
+}
+
+// Any tile can go, except a rest and the last tile that's left of the original.
+pub fn Song.can_swap(self, beat: Int) -> Bool {
+  if not (0 <= beat < @tiles.size) or @tiles[beat] == :rest { return false }
+  for other, tone in @tiles {
+    if other != beat and source_of(tone) == @sound { return true }
+  }
+
+  false
+}
+
+pub fn Song.swapped(self, beat: Int, tone: Tone) -> Song? {
+  claim (result is not none) == (@can_swap(beat) and tone != :rest)
+  claim if result is some(song) {
+    song.sound == @sound and song.tiles.size == @tiles.size and every i in 0..@tiles.size {
+      song.tiles[i] == (if i == beat { tone } else { @tiles[i] })
+    }
+  }
+
+  if tone == :rest or not @can_swap(beat) { return none }
+  var tiles = @tiles
+  tiles[beat] = tone
+  Song { sound: @sound, tiles }
+}
