@@ -82,7 +82,7 @@ pub fn Song.swapped(self, beat: Int, tone: Tone) -> Song? {
   }
 
   if tone == :rest or not @can_swap(beat) { return none }
-  var tiles = @tiles
+  var tiles = copy @tiles
   tiles[beat] = tone
   Song { sound: @sound, tiles }
 }

@@ -1,0 +1,106 @@
+// Everything that has sounded in the gully, in order. The claims on `Chronicle` are the brief's
+// rules, so whatever is read from one has kept them.
+import ./birds
+import ./calendar
+import ./song { Song, Sound, differ_by_one_at_most }
+
+// The tile at `beat` is swapped for the one at `from_beat` in the telling numbered `from`.
+pub data Loan { beat: Int, from: Int, from_beat: Int }
+
+// `parent` is the number of the telling that the bird is copying.
+pub data Retelling { bird: Int, parent: Int, loan: Loan? = none }
+
+// A telling with no `retelling` is the real thing: a machine, the creek or the rain.
+pub data Telling { day: Int, song: Song, retelling: Retelling? = none }
+
+pub type Refusal = out_of_order | crew_is_gone | never_heard | not_creek_or_rain | spoils_the_song
+
+pub type Chronicle { pub readonly tellings: List<Telling> }
+  claim every id in 0..@tellings.size { is_honest(@tellings, id) }
+  claim every id in 1..@tellings.size { @tellings[id - 1].day <= @tellings[id].day }
+
+spec fn is_honest(tellings: [Telling], id: Int) -> Bool {
+  Telling { day, song, retelling } = tellings[id]
+  Retelling { bird, parent, loan } = retelling
+    else return song == Song(song.sound)
+      and (not song.sound.is_machine or calendar.is_crew_here(day))
+
+  birds.is_in_gully(bird, day)
+    and heard_before(tellings, bird, parent, id)
+    and song.sound == tellings[parent].song.sound
+    and differ_by_one_at_most(song.tiles, tellings[parent].song.tiles)
+    and every beat in 0..song.tiles.size {
+      song.tiles[beat] == tellings[parent].song.tiles[beat]
+        or (loan is some(lent)
+          and lent.beat == beat
+          and heard_before(tellings, bird, lent.from, id)
+          and not tellings[lent.from].song.sound.is_machine
+          and tellings[lent.from].retelling is none
+          and tellings[lent.from].song.tiles.get(lent.from_beat) == song.tiles[beat])
+    }
+}
+
+// The telling `heard` came before the telling `id`, on a day when this bird was there to hear it.
+spec fn heard_before(tellings: [Telling], bird: Int, heard: Int, id: Int) -> Bool {
+  0 <= heard < id and birds.is_in_gully(bird, tellings[heard].day)
+}
+
+pub fn Chronicle.new() -> Chronicle { Chronicle { tellings: [] } }
+
+// A machine, the creek or the rain makes its own sound.
+pub fn Chronicle.ring_out(edit self, day: Int, sound: Sound) {
+  claim if fails {
+    identical(self, old self)
+  } else {
+    @tellings == old @tellings + [Telling { day, song: Song(sound) }]
+  }
+
+  if @is_past(day) { fail Refusal.out_of_order }
+  if sound.is_machine and not calendar.is_crew_here(day) { fail Refusal.crew_is_gone }
+  @tellings.push(Telling { day, song: Song(sound) })
+}
+
+pub fn Chronicle.retell(edit self, day: Int, retelling: Retelling) {
+  claim if fails { identical(self, old self) }
+  claim if succeeds {
+    @tellings.last() is some(added)
+      and added.day == day
+      and added.retelling == retelling
+      and @tellings == old @tellings + [added]
+  }
+
+  if @is_past(day) { fail Refusal.out_of_order }
+  if not birds.is_in_gully(retelling.bird, day) { fail Refusal.never_heard }
+  var song = @recall(retelling.bird, retelling.parent).song
+  if retelling.loan is some(loan) {
+    lender = @recall(retelling.bird, loan.from)
+    if lender.song.sound.is_machine or lender.retelling is not none {
+      fail Refusal.not_creek_or_rain
+    }
+
+    tone = lender.song.tiles.get(loan.from_beat) else fail Refusal.never_heard
+    song = song.swapped(loan.beat, tone) else fail Refusal.spoils_the_song
+  }
+
+  @tellings.push(Telling { day, song, retelling })
+}
+
+fn Chronicle.is_past(self, day: Int) -> Bool { @tellings.last() is some(last) and day < last.day }
+
+pub fn Chronicle.has_heard(self, bird: Int, id: Int) -> Bool {
+  @tellings.get(id) is some(telling) and birds.is_in_gully(bird, telling.day)
+}
+
+fn Chronicle.recall(self, bird: Int, id: Int) -> Telling {
+  if not @has_heard(bird, id) { fail Refusal.never_heard }
+  @tellings[id]
+}
+
+// It would spoil the story if a bird who came after the roadworks could copy a machine itself.
+pub proof fn later_birds_learn_only_from_birds(chronicle: Chronicle, id: Int) {
+  require 0 <= id < chronicle.tellings.size
+  claim if chronicle.tellings[id].retelling is some(retelling) and retelling.bird > 0 {
+    heard = chronicle.tellings[retelling.parent]
+    heard.retelling is not none or not heard.song.sound.is_machine
+  }
+}
