@@ -87,13 +87,29 @@ pub fn Chronicle.retell(edit self, day: Int, retelling: Retelling) {
 
 fn Chronicle.is_past(self, day: Int) -> Bool { @tellings.last() is some(last) and day < last.day }
 
-pub fn Chronicle.has_heard(self, bird: Int, id: Int) -> Bool {
+fn Chronicle.has_heard(self, bird: Int, id: Int) -> Bool {
   @tellings.get(id) is some(telling) and birds.is_in_gully(bird, telling.day)
 }
 
 fn Chronicle.recall(self, bird: Int, id: Int) -> Telling {
   if not @has_heard(bird, id) { fail Refusal.never_heard }
   @tellings[id]
+}
+
+// The numbers of a day's tellings.
+pub fn Chronicle.ids_on(self, day: Int) -> List<Int> {
+  first = @tellings.partition_point(telling => telling.day < day)
+  end = @tellings.partition_point(telling => telling.day <= day)
+  List.filled_by(end - first, i => first + i)
+}
+
+// The number of the telling in which a sound itself was heard on a day, if it was.
+pub fn Chronicle.rang_out(self, day: Int, sound: Sound) -> Int? {
+  for id in @ids_on(day) {
+    if @tellings[id].song.sound == sound and @tellings[id].retelling is none { return id }
+  }
+
+  none
 }
 
 // It would spoil the story if a bird who came after the roadworks could copy a machine itself.
