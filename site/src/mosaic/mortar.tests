@@ -1,0 +1,44 @@
+import shading { vec2 }
+
+const red: u32 = 0xff0000c8
+const blue: u32 = 0xffc80000
+
+fn square(x: F32, y: F32, side: F32) -> Shape {
+  Shape { a: vec2(x, y), b: vec2(x + side, y), c: vec2(x + side, y + side), d: vec2(x, y + side) }
+}
+
+// Two squares of 12 pixels a side, of which the second is half under the first.
+fn overlapping() -> Wall {
+  var mortar = Mortar()
+  _ = mortar.set(square(0, 0, 10))
+  _ = mortar.set(square(5, 0, 10))
+  mortar.harden()
+}
+
+test "a later tile is cut to fit round an earlier one" {
+  stones = overlapping().stones
+  expect stones.map(stone => stone.pixels.size) == [144, 72]
+  expect not stones[1].pixels.any(pixel => stones[0].pixels.has(pixel))
+}
+
+test "a tile that's hidden or off the wall is left out" {
+  var mortar = Mortar()
+  expect mortar.set(square(0, 0, 20))
+  expect not mortar.set(square(5, 5, 10))
+  expect not mortar.set(square(-50, 950, 10))
+  expect mortar.harden().stones.size == 1
+}
+
+test "recoloring one tile leaves its neighbor as it was" {
+  tiles = overlapping()
+  var image = List.filled(pixels_wide * 12 * 4, u8(0))
+  tiles.recolor(edit image, [0, 0], [red, red])
+  tiles.recolor(edit image, [red, red], [red, blue])
+
+  first = (6 * pixels_wide + 6) * 4
+  second = (6 * pixels_wide + 15) * 4
+  grout = (6 * pixels_wide + 11) * 4
+  expect image[first] > 180 and image[first + 2] == 0
+  expect image[second] == 0 and image[second + 2] > 180
+  expect image[grout] < 100
+}
