@@ -3,15 +3,11 @@ import shading { vec2 }
 const red: u32 = 0xff0000c8
 const blue: u32 = 0xffc80000
 
-fn square(x: F32, y: F32, side: F32) -> Shape {
-  Shape { a: vec2(x, y), b: vec2(x + side, y), c: vec2(x + side, y + side), d: vec2(x, y + side) }
-}
-
 // Two squares of 12 pixels a side, of which the second is half under the first.
 fn overlapping() -> Wall {
   var mortar = Mortar()
-  _ = mortar.set(square(0, 0, 10))
-  _ = mortar.set(square(5, 0, 10))
+  _ = mortar.set(Shape.square(vec2(5, 5), 10))
+  _ = mortar.set(Shape.square(vec2(10, 5), 10))
   mortar.harden()
 }
 
@@ -23,9 +19,9 @@ test "a later tile is cut to fit round an earlier one" {
 
 test "a tile that's hidden or off the wall is left out" {
   var mortar = Mortar()
-  expect mortar.set(square(0, 0, 20))
-  expect not mortar.set(square(5, 5, 10))
-  expect not mortar.set(square(-50, 950, 10))
+  expect mortar.set(Shape.square(vec2(10, 10), 20))
+  expect not mortar.set(Shape.square(vec2(10, 10), 10))
+  expect not mortar.set(Shape.square(vec2(-50, 950), 10))
   expect mortar.harden().stones.size == 1
 }
 

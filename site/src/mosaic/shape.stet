@@ -1,8 +1,13 @@
 // The outlines of tiles, before they're cut to fit.
-import shading { Vec2 }
+import shading { Vec2, vec2 }
 
 // Four corners of a convex outline, in order round it, in either direction.
 pub data Shape { a: Vec2, b: Vec2, c: Vec2, d: Vec2 }
+
+pub fn Shape.square(center: Vec2, side: F32) -> Shape {
+  (falling, rising) = (vec2(side, side) / 2, vec2(side, -side) / 2)
+  Shape { a: center - falling, b: center + rising, c: center + falling, d: center - rising }
+}
 
 pub fn Shape.center(self) -> Vec2 { (@a + @b + @c + @d) / 4 }
 pub fn Shape.top_left(self) -> Vec2 { @a.min(@b).min(@c).min(@d) }

@@ -3,31 +3,39 @@ import shading { Vec2, random }
 import ../mosaic/grid { Cell }
 import ../mosaic/mortar { Mortar }
 import ../mosaic/wall { Wall }
+import ./forest
 import ./land { Ground }
+import ./piece { Part, Piece }
 
 // What the painter needs to know about one tile. `grain` is its own number from 0 to 1, by which it
 // differs a little from its neighbors.
-pub data Tile { at: Vec2, cell: Cell, grain: F32, ground: Ground }
+pub data Tile { at: Vec2, cell: Cell, grain: F32, part: Part, ground: Ground }
 
 // `tiles` are in the same order as the wall's stones.
 pub type Gully { pub readonly wall: Wall, pub readonly tiles: List<Tile> }
 
 pub fn Gully.new() -> Gully {
   var mortar = Mortar(), tiles = List<Tile>()
-  for row in -1..=grid.rows {
-    for column in -1..=grid.columns {
-      for shape in (Cell { column, row }).shapes(1) {
-        if not mortar.set(shape) { continue }
-        at = shape.center()
-        tiles.push(Tile {
-          at,
-          cell: grid.cell_at(at),
-          grain: random(tiles.size),
-          ground: land.ground_at(at),
-        })
-      }
-    }
+  for piece in front_to_back() {
+    if not mortar.set(piece.shape) { continue }
+    at = piece.shape.center()
+    (cell, ground) = (grid.cell_at(at), land.ground_at(at))
+    tiles.push(Tile { at, cell, grain: random(tiles.size), part: piece.part, ground })
   }
 
   Gully { wall: mortar.harden(), tiles }
+}
+
+fn front_to_back() -> List<Piece> { forest.floor() + forest.canopy() + backdrop() }
+
+fn backdrop() -> List<Piece> {
+  var pieces = List<Piece>()
+  for row in -1..=grid.rows {
+    for column in -1..=grid.columns {
+      cell = Cell { column, row }
+      for shape in cell.shapes(1) { pieces.push(Piece { shape, part: :backdrop }) }
+    }
+  }
+
+  pieces
 }
