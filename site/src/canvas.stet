@@ -1,24 +1,27 @@
 // Shows the wall on a canvas. It's the only file that draws, and all that it does is recolor tiles.
 import browser
-import shading { Rgb }
 import ./mosaic/wall { pixels_high, pixels_wide }
-import ./scene/gully { Gully, Tile }
+import ./player
+import ./scene/gully { Gully }
+import ./scene/picture { Picture }
 
-fn show(canvas: HTMLCanvasElement) {
+fn animate(canvas: HTMLCanvasElement) {
   pen = canvas.get_context("2d") else return
   laid = Gully()
   image = pen.create_image_data(pixels_wide, pixels_high)
-  shown = List.filled(laid.tiles.size, u32(0))
-  colors =
-    laid.tiles.map(tile => (daylight_color(tile) * (0.92 + 0.16 * tile.grain)).opaque().to_bytes())
-  image.data.update((edit bytes) => laid.wall.recolor(edit bytes, shown, colors))
-  pen.put_image_data(image, 0, 0)
-}
+  var shown = List.filled(laid.tiles.size, u32(0))
+  var last_picture: Picture? = none
+  loop {
+    current = player.current_picture()
+    if last_picture != current {
+      colors = current.colors(laid.tiles)
+      image.data.update((edit bytes) => laid.wall.recolor(edit bytes, shown, colors))
+      pen.put_image_data(image, 0, 0)
+      shown = colors
+      last_picture = current
+    }
 
-fn daylight_color(tile: Tile) -> Rgb {
-  match tile.part {
-    :backdrop => tile.ground.color
-    :leaf(color) | :solid(color) => color
+    _ = await Window.next_frame()
   }
 }
 
@@ -28,6 +31,6 @@ pub view Mosaic() {
     height={pixels_high}
     role="img"
     aria-label="A mosaic of a fern gully, with a lyrebird, a creek and a road"
-    on.mount={show(element)}
+    on.mount={await animate(element)}
   ></canvas>
 }

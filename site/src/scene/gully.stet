@@ -6,10 +6,11 @@ import ../mosaic/wall { Wall }
 import ./forest
 import ./land { Ground }
 import ./piece { Part, Piece }
+import ./sky
 
 // What the painter needs to know about one tile. `grain` is its own number from 0 to 1, by which it
 // differs a little from its neighbors.
-pub data Tile { at: Vec2, cell: Cell, grain: F32, part: Part, ground: Ground }
+pub data Tile { at: Vec2, cell: Cell, grain: F32, beam: F32, part: Part, ground: Ground }
 
 // `tiles` are in the same order as the wall's stones.
 pub type Gully { pub readonly wall: Wall, pub readonly tiles: List<Tile> }
@@ -19,14 +20,14 @@ pub fn Gully.new() -> Gully {
   for piece in front_to_back() {
     if not mortar.set(piece.shape) { continue }
     at = piece.shape.center()
-    (cell, ground) = (grid.cell_at(at), land.ground_at(at))
-    tiles.push(Tile { at, cell, grain: random(tiles.size), part: piece.part, ground })
+    (cell, beam, ground) = (grid.cell_at(at), sky.beam_at(at), land.ground_at(at))
+    tiles.push(Tile { at, cell, grain: random(tiles.size), beam, part: piece.part, ground })
   }
 
   Gully { wall: mortar.harden(), tiles }
 }
 
-fn front_to_back() -> List<Piece> { forest.floor() + forest.canopy() + backdrop() }
+fn front_to_back() -> List<Piece> { forest.floor() + forest.canopy() + sky.pieces() + backdrop() }
 
 fn backdrop() -> List<Piece> {
   var pieces = List<Piece>()

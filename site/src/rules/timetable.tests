@@ -1,0 +1,24 @@
+import ./story { Story }
+
+test "on the crew's last day the creek starts, then the bird, and then the machines" {
+  var story = Story(1)
+  story.tell_through(1)
+  timetable = Timetable(story.chronicle, 1)
+  expect timetable.cues.map(cue => cue.start) == [0, 2, 3.5, 5, 6.5, 8.5, 10.5]
+  expect [F32(0), 7.5, 15, 21, 27].map(at => timetable.hour(at)) == [0, 0.25, 0.5, 0.75, 1]
+}
+
+test "no bird is seen to start a song before its sources have finished sounding" (seed: u32) {
+  var story = Story(seed)
+  story.tell_through(20)
+  tellings = story.chronicle.tellings
+  for day in 0..=20 {
+    cues = Timetable(story.chronicle, day).cues
+    for cue in cues {
+      retelling = tellings[cue.id].retelling else continue
+      for source in cues.filter(c => c.id == retelling.parent or retelling.loan?.from == c.id) {
+        expect source.start + F32(tellings[source.id].song.tiles.size) / beats_a_second < cue.start
+      }
+    }
+  }
+}
