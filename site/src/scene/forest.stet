@@ -4,7 +4,7 @@ import ../mosaic/courses { curve }
 import ./piece { Piece }
 import ./plants { fern, fern_trunk, fiddlehead, gum_bough, gum_trunk, log, mound, stone }
 
-// What stands in front of the birds' tails, nearest first.
+// Each list has the nearest things first.
 pub fn floor() -> List<Piece> {
   fern(vec2(40, 925), 250, 5, -0.3, 1.2)
     + fern(vec2(1745, 925), 270, 5, -1.2, 0.3)
@@ -19,7 +19,6 @@ pub fn floor() -> List<Piece> {
     + log(curve(vec2(1150, 812), vec2(1450, 790), vec2(1820, 830)))
 }
 
-// What stands behind the birds, and in front of the road.
 pub fn canopy() -> List<Piece> {
   fiddlehead(vec2(222, 220), 190, 1)
     + fiddlehead(vec2(205, 220), 150, -1)

@@ -5,8 +5,10 @@ import ../mosaic/mortar { Mortar }
 import ../mosaic/wall { Wall }
 import ./forest
 import ./land { Ground }
+import ./lyrebird { Perch }
 import ./piece { Part, Piece }
 import ./sky
+import ./tail
 
 // What the painter needs to know about one tile. `grain` is its own number from 0 to 1, by which it
 // differs a little from its neighbors.
@@ -27,7 +29,14 @@ pub fn Gully.new() -> Gully {
   Gully { wall: mortar.harden(), tiles }
 }
 
-fn front_to_back() -> List<Piece> { forest.floor() + forest.canopy() + sky.pieces() + backdrop() }
+fn front_to_back() -> List<Piece> {
+  Perch.all.flat_map(perch => perch.bird())
+    + forest.floor()
+    + forest.canopy()
+    + Perch.all.flat_map(tail.fan)
+    + sky.pieces()
+    + backdrop()
+}
 
 fn backdrop() -> List<Piece> {
   var pieces = List<Piece>()

@@ -1,13 +1,15 @@
 // Chooses a color for every tile at one moment.
-import shading { Rgb }
+import shading { Rgb, Rgba }
 import ../rules/chronicle { Chronicle }
 import ../rules/timetable { Timetable }
 import ./gully { Tile }
+import ./lyrebird { Perch }
+import ./pose { Pose }
 import ./scenery
 import ./weather { Weather }
 
 // All that the tiles' colors depend on.
-pub data Picture { weather: Weather }
+pub data Picture { weather: Weather, poses: List<Pose> }
 
 pub fn Picture.new(
   chronicle: Chronicle,
@@ -16,7 +18,10 @@ pub fn Picture.new(
   clock: F32,
 ) -> Picture {
   is_raining = chronicle.rang_out(timetable.day, :rain) is not none
-  Picture { weather: Weather(timetable.day, timetable.hour(seconds), is_raining, clock) }
+  Picture {
+    weather: Weather(timetable.day, timetable.hour(seconds), is_raining, clock),
+    poses: Perch.all.map(perch => Pose(perch, chronicle, timetable, seconds)),
+  }
 }
 
 pub fn Picture.colors(self, tiles: [Tile]) -> List<u32> {
@@ -28,5 +33,22 @@ fn Picture.color(self, tile: Tile) -> Rgb {
     :backdrop => scenery.ground(tile, @weather)
     :leaf(color) => scenery.leaf(color, tile, @weather)
     :solid(color) => scenery.lit(color, tile, @weather)
+    :plumage(perch, color) => @bird_color(tile, perch, color.opaque())
+    :jaw(perch, is_open) => {
+      is_shown = is_open == @pose(perch).is_singing
+      @bird_color(tile, perch, lyrebird.beak_color.with_alpha(if is_shown { 1 } else { 0 }))
+    }
+    :fan(perch, barb) => @bird_color(tile, perch, barb.color(@pose(perch), @weather.clock))
   }
+}
+
+fn Picture.pose(self, perch: Perch) -> Pose { @poses[Int(perch)] }
+
+// A bird comes and goes a tile at a time, and catches more of the light than the forest does.
+fn Picture.bird_color(self, tile: Tile, perch: Perch, feather: Rgba) -> Rgb {
+  behind = scenery.ground(tile, @weather)
+  if tile.grain >= @pose(perch).presence { return behind }
+  lit = scenery.lit(feather.rgb(), tile, @weather)
+    .mix(feather.rgb() * 1.15, 0.6 - @weather.night * 0.4)
+  behind.mix(lit, feather.a)
 }

@@ -1,8 +1,17 @@
 import shading { Rgb }
 import ../mosaic/shape { Shape }
+import ./lyrebird { Perch }
+import ./tail { Barb }
 
-// What a tile is a part of, with its color by day.
-pub type Part = backdrop | leaf(Rgb) | solid(Rgb)
+// What a tile is a part of, with its color by day. Tiles can't move, so a bird has tiles for every
+// pose, and those that he isn't using show the ground behind him.
+pub type Part =
+  | backdrop
+  | leaf(Rgb)
+  | solid(Rgb)
+  | plumage(perch: Perch, color: Rgb)
+  | jaw(perch: Perch, is_open: Bool)
+  | fan(perch: Perch, barb: Barb)
 
 // A tile that's waiting to be set.
 pub data Piece { shape: Shape, part: Part }

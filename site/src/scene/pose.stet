@@ -1,0 +1,49 @@
+// What the bird on each perch is doing at one moment.
+import shading { smoothstep }
+import ../rules/birds
+import ../rules/chronicle { Chronicle }
+import ../rules/timetable { Timetable, beats_a_second }
+import ./lyrebird { Perch }
+
+// The numbers go from 0 to 1. The tail trails at 0, stands up at a half, and is forward at 1.
+pub data Pose {
+  presence: F32 = 0,
+  tail_growth: F32 = 1,
+  tail_lift: F32 = 0,
+  shaking: F32 = 0,
+  is_singing: Bool = false,
+}
+
+fn bird_on(perch: Perch, day: Int) -> Int? {
+  match perch {
+    :mound => birds.elder(day)
+    :log => birds.youngster(day)
+  }
+}
+
+pub fn Pose.new(perch: Perch, chronicle: Chronicle, timetable: Timetable, seconds: F32) -> Pose {
+  (day, hour) = (timetable.day, timetable.hour(seconds))
+  bird = bird_on(perch, day) else return Pose {}
+
+  // Birds come and go in the dark.
+  arrived = if bird_on(perch, day - 1) == bird { 1 } else { smoothstep(0, 0.8, seconds) }
+  staying = if bird_on(perch, day + 1) == bird { 1 } else { smoothstep(1, 0.88, hour) }
+  awake = smoothstep(0, 0.04, hour) * smoothstep(0.84, 0.72, hour)
+
+  songs = timetable.cues.filter(cue => chronicle.tellings[cue.id].retelling?.bird == bird)
+  display = if songs.first() is some(first) {
+    smoothstep(first.start - 1.2, first.start, seconds) * smoothstep(0.58, 0.52, hour)
+  } else {
+    0
+  }
+
+  Pose {
+    presence: arrived * staying,
+    tail_growth: min(0.7 + 0.1 * F32(day - birds.arrival_day(bird)), 1),
+    tail_lift: (awake + display) / 2,
+    shaking: display,
+    is_singing: songs.any(cue => {
+      0 <= (seconds - cue.start) * beats_a_second < F32(chronicle.tellings[cue.id].song.tiles.size)
+    }),
+  }
+}

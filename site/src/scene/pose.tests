@@ -1,0 +1,21 @@
+import ../rules/story { Story }
+
+fn pose_at(perch: Perch, day: Int, seconds: F32) -> Pose {
+  var story = Story(1)
+  story.tell_through(day)
+  Pose(perch, story.chronicle, Timetable(story.chronicle, day), seconds)
+}
+
+test "he wakes, throws his tail forward to sing, and lowers it for the night" {
+  expect [F32(0), 2.5, 15.5, 21].map(at => pose_at(:mound, 2, at).tail_lift) == [0, 1, 0.5, 0]
+  expect [F32(1), 2.5, 15.5].map(at => pose_at(:mound, 2, at).is_singing) == [false, true, false]
+}
+
+test "he only listens on the first day" {
+  pose = pose_at(:mound, 0, 2.5)
+  expect pose.tail_lift == 0.5 and not pose.is_singing
+}
+
+test "the log is empty until a young bird comes, and again once he has the mound" {
+  expect [3, 4, 7, 8].map(day => pose_at(:log, day, 3).presence) == [0, 1, 1, 0]
+}
