@@ -1,7 +1,7 @@
 // How long each day lasts on the screen, and when each of its sounds begins. The sounds take turns,
 // so a winter morning is longer than a summer one.
 import ./calendar
-import ./chronicle { Chronicle }
+import ./chronicle { Chronicle, Telling }
 
 pub const beats_a_second: F32 = 14
 
@@ -42,4 +42,15 @@ pub fn Timetable.hour(self, seconds: F32) -> F32 {
 
   // The story opens in broad daylight, so the first dawn that's seen is the first rehearsal.
   if @day == 0 { 0.5 } else { seconds / @noon / 2 }
+}
+
+// The tellings that have begun and not yet ended.
+pub fn Timetable.sounding(self, chronicle: Chronicle, seconds: F32) -> List<Telling> {
+  @cues
+    .filter(
+      cue => 0
+        <= (seconds - cue.start) * beats_a_second
+        < F32(chronicle.tellings[cue.id].song.tiles.size)
+    )
+    .map(cue => chronicle.tellings[cue.id])
 }

@@ -3,6 +3,7 @@ import shading { Vec2, random }
 import ../mosaic/grid { Cell }
 import ../mosaic/mortar { Mortar }
 import ../mosaic/wall { Wall }
+import ./crew
 import ./forest
 import ./land { Ground }
 import ./lyrebird { Perch }
@@ -33,6 +34,7 @@ fn front_to_back() -> List<Piece> {
   Perch.all.flat_map(perch => perch.bird())
     + forest.floor()
     + forest.canopy()
+    + crew.pieces()
     + Perch.all.flat_map(tail.fan)
     + sky.pieces()
     + backdrop()

@@ -2,6 +2,7 @@
 import shading { Rgb, Rgba }
 import ../rules/chronicle { Chronicle }
 import ../rules/timetable { Timetable }
+import ./crew { Crew, Spot }
 import ./gully { Tile }
 import ./lyrebird { Perch }
 import ./pose { Pose }
@@ -9,7 +10,7 @@ import ./scenery
 import ./weather { Weather }
 
 // All that the tiles' colors depend on.
-pub data Picture { weather: Weather, poses: List<Pose> }
+pub data Picture { weather: Weather, poses: List<Pose>, crew: Crew }
 
 pub fn Picture.new(
   chronicle: Chronicle,
@@ -21,6 +22,7 @@ pub fn Picture.new(
   Picture {
     weather: Weather(timetable.day, timetable.hour(seconds), is_raining, clock),
     poses: Perch.all.map(perch => Pose(perch, chronicle, timetable, seconds)),
+    crew: Crew(chronicle, timetable, seconds),
   }
 }
 
@@ -39,6 +41,7 @@ fn Picture.color(self, tile: Tile) -> Rgb {
       @bird_color(tile, perch, lyrebird.beak_color.with_alpha(if is_shown { 1 } else { 0 }))
     }
     :fan(perch, barb) => @bird_color(tile, perch, barb.color(@pose(perch), @weather.clock))
+    :worksite(spot) => @worksite_color(tile, spot)
   }
 }
 
@@ -51,4 +54,12 @@ fn Picture.bird_color(self, tile: Tile, perch: Perch, feather: Rgba) -> Rgb {
   lit = scenery.lit(feather.rgb(), tile, @weather)
     .mix(feather.rgb() * 1.15, 0.6 - @weather.night * 0.4)
   behind.mix(lit, feather.a)
+}
+
+// Moss takes the cone along with the road, all but one orange square.
+fn Picture.worksite_color(self, tile: Tile, spot: Spot) -> Rgb {
+  if @crew.color_at(spot, tile.grain) is some(color) { return scenery.lit(color, tile, @weather) }
+  cone = crew.cone_color_at(spot) else return scenery.ground(tile, @weather)
+  aged = if crew.is_cone_tip(spot) { cone } else { scenery.overgrown(cone, tile, @weather) * 1.3 }
+  scenery.lit(aged, tile, @weather)
 }

@@ -1,5 +1,6 @@
 import shading { Rgb }
 import ../mosaic/shape { Shape }
+import ./crew { Spot }
 import ./lyrebird { Perch }
 import ./tail { Barb }
 
@@ -12,6 +13,7 @@ pub type Part =
   | plumage(perch: Perch, color: Rgb)
   | jaw(perch: Perch, is_open: Bool)
   | fan(perch: Perch, barb: Barb)
+  | worksite(Spot)
 
 // A tile that's waiting to be set.
 pub data Piece { shape: Shape, part: Part }

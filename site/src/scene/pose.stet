@@ -2,7 +2,7 @@
 import shading { smoothstep }
 import ../rules/birds
 import ../rules/chronicle { Chronicle }
-import ../rules/timetable { Timetable, beats_a_second }
+import ../rules/timetable { Timetable }
 import ./lyrebird { Perch }
 
 // The numbers go from 0 to 1. The tail trails at 0, stands up at a half, and is forward at 1.
@@ -42,8 +42,6 @@ pub fn Pose.new(perch: Perch, chronicle: Chronicle, timetable: Timetable, second
     tail_growth: min(0.7 + 0.1 * F32(day - birds.arrival_day(bird)), 1),
     tail_lift: (awake + display) / 2,
     shaking: display,
-    is_singing: songs.any(cue => {
-      0 <= (seconds - cue.start) * beats_a_second < F32(chronicle.tellings[cue.id].song.tiles.size)
-    }),
+    is_singing: timetable.sounding(chronicle, seconds).any(told => told.retelling?.bird == bird),
   }
 }
