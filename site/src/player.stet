@@ -6,8 +6,8 @@ import ./scene/picture { Picture }
 // A hidden tab gets no frames, so a longer gap than this doesn't move the story any further.
 const longest_frame_ms = 250.0
 
-// The page opens just as the jackhammer starts.
-const opening_seconds: F32 = 2.5
+// The page opens with the jackhammer already in the air.
+const opening_seconds: F32 = 5.2
 
 var tale = Story(Random.below(1_000_000))
 pub var day = 0

@@ -33,6 +33,10 @@ pub fn cell_at(at: Vec2) -> Cell {
   Cell { column: floor(cells.x).to_int_clamped(), row: floor(cells.y).to_int_clamped() }
 }
 
+pub fn Cell.moved(self, across: Int, down: Int) -> Cell {
+  Cell { column: @column + across, row: @row + down }
+}
+
 pub fn Cell.center(self) -> Vec2 { place(F32(@column) + 0.5, F32(@row) + 0.5) }
 
 // The tiles that fill a cell, with `parts` of them along each side.

@@ -2,15 +2,24 @@
 import shading { Rgb, Rgba }
 import ../rules/chronicle { Chronicle }
 import ../rules/timetable { Timetable }
+import ./air { Air }
 import ./crew { Crew, Spot }
 import ./gully { Tile }
 import ./lyrebird { Perch }
 import ./pose { Pose }
+import ./ribbon { Ribbon }
 import ./scenery
 import ./weather { Weather }
 
 // All that the tiles' colors depend on.
-pub data Picture { weather: Weather, poses: List<Pose>, crew: Crew }
+pub data Picture {
+  seconds: F32,
+  hour: F32,
+  ribbons: List<Ribbon>,
+  weather: Weather,
+  poses: List<Pose>,
+  crew: Crew,
+}
 
 pub fn Picture.new(
   chronicle: Chronicle,
@@ -19,15 +28,33 @@ pub fn Picture.new(
   clock: F32,
 ) -> Picture {
   is_raining = chronicle.rang_out(timetable.day, :rain) is not none
+  hour = timetable.hour(seconds)
   Picture {
-    weather: Weather(timetable.day, timetable.hour(seconds), is_raining, clock),
+    seconds,
+    hour,
+    ribbons: ribbon.ribbons_for(chronicle, timetable),
+    weather: Weather(timetable.day, hour, is_raining, clock),
     poses: Perch.all.map(perch => Pose(perch, chronicle, timetable, seconds)),
     crew: Crew(chronicle, timetable, seconds),
   }
 }
 
 pub fn Picture.colors(self, tiles: [Tile]) -> List<u32> {
-  tiles.map(tile => (@color(tile) * (0.93 + 0.14 * tile.grain)).opaque().to_bytes())
+  songs = @songs()
+  tiles.map(tile => {
+    color = songs.over(tile.cell, @color(tile))
+    (color * (0.93 + 0.14 * tile.grain)).opaque().to_bytes()
+  })
+}
+
+fn Picture.songs(self) -> Air {
+  var songs = Air()
+  for sung in @ribbons {
+    sung.lay(edit songs, @seconds, @weather.clock, ribbon.strength(@hour))
+  }
+
+  for sung in @ribbons { sung.fly(edit songs, @ribbons, @seconds, @weather.clock) }
+  songs
 }
 
 fn Picture.color(self, tile: Tile) -> Rgb {
