@@ -1,5 +1,103 @@
 @import "stet/look";
 
-/* The build works out the page's colors from this one. `stet doc PAGE-PARTS.look` has the other settings, and the classes. */
-@palette { color: #2a5bd7 }
-canvas { width: 100% }
+@palette { color: #ff8a2a; gray: warm }
+
+:root {
+  --night: #0b1416;
+  --cream: #f1e7cf;
+  --lichen: #a3b5a5;
+  --edge: #35494a;
+  --orange: #ff8a2a;
+  --serif: "Iowan Old Style", "Palatino Linotype", Palatino, Georgia, serif;
+}
+
+html, body { background: var(--night); }
+
+/* The wall is twice as wide as it's high, and as large as the window has room for. */
+main {
+  display: grid;
+  grid-template-columns: minmax(0, 1fr);
+  align-content: center;
+  gap: 0.7rem;
+  width: min(100% - 2rem, max(200dvh - 19rem, 58rem));
+  min-height: 100dvh;
+  margin: 0 auto;
+  padding-block: 0.5rem;
+  background: none;
+  color: var(--cream);
+}
+
+h1, h2, p { margin: 0; }
+h1, h2 { font: 400 1.5rem/1.2 var(--serif); }
+hgroup { display: grid; gap: 0; }
+hgroup p, .aside { color: var(--lichen); font-size: 0.85rem; }
+.when { text-align: right; }
+
+header, footer {
+  display: flex;
+  justify-content: space-between;
+  align-items: center;
+  gap: 0.6rem 1.5rem;
+}
+
+.frame { border-radius: 6px; overflow: auto hidden; box-shadow: 0 0 0 1px var(--edge); }
+.wall { position: relative; aspect-ratio: 2; min-width: 58rem; container-type: inline-size; }
+canvas { display: block; width: 100%; height: 100%; }
+
+/* The words change as the story goes on, and mustn't move the wall when they do. */
+.words { display: grid; align-content: start; flex: 1; height: 3rem; }
+.caption { font: italic clamp(0.95rem, 1.3vw, 1.2rem)/1.35 var(--serif); }
+
+.controls, .years { display: flex; align-items: center; gap: 0.5rem; }
+.controls button { border: 1px solid var(--edge); background: none; color: inherit; }
+.controls button:hover { border-color: var(--lichen); }
+.controls button[aria-pressed="true"] { border-color: var(--orange); color: var(--orange); }
+.years { margin-inline: 0.3rem; color: var(--lichen); font-size: 0.8rem; white-space: nowrap; }
+
+/* The slider is a row of tiles that turns from orange to green. */
+.years input {
+  appearance: none;
+  width: clamp(7rem, 17vw, 20rem);
+  height: 2rem;
+  cursor: pointer;
+  background:
+    repeating-linear-gradient(90deg, transparent 0 9px, var(--night) 9px 11px),
+    linear-gradient(90deg, #ff7d14, #c9b23c 40%, #3fe07c 75%, #17b56e) center / 100% 9px no-repeat;
+}
+
+.years input::-webkit-slider-runnable-track { height: 22px; background: none; }
+.years input::-moz-range-track { background: none; }
+
+.years input::-webkit-slider-thumb {
+  appearance: none;
+  width: 16px;
+  height: 22px;
+  margin: 0;
+  border: 2px solid var(--night);
+  border-radius: 4px;
+  background: var(--cream);
+}
+
+.years input::-moz-range-thumb {
+  width: 12px;
+  height: 18px;
+  border: 2px solid var(--night);
+  border-radius: 4px;
+  background: var(--cream);
+}
+
+/* On a narrow screen the wall stays large enough to touch, and slides sideways. */
+@media (max-width: 60rem) {
+  main { width: 100%; }
+  header, footer { flex-wrap: wrap; padding-inline: 0.8rem; }
+  .frame { border-radius: 0; }
+  .words { flex-basis: 100%; }
+  .controls, .years { flex: 1; }
+  .years input { flex: 1; width: 4rem; }
+}
+
+@media (max-width: 44rem) {
+  .when { flex-basis: 100%; text-align: left; }
+  h2 { font-size: 1.1rem; }
+  .words { height: 5.2rem; }
+}

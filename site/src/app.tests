@@ -1,19 +1,80 @@
-import test_tabs { css, open_tab, wait }
+import shading { vec2 }
+import test_tabs { css, wait }
+import ./helpers { colors_at, colors_from, open_paused, ribbon_at, skip_to, text_of }
 
-test "the creek is drawn in green" with test_tabs {
-  tab = open_tab("/")
-  wall = tab.bounding_box(css("canvas"))
-  water = tab.color_at(css("canvas"), wall.width * 0.505, wall.height * 0.95)
+with test_tabs
+
+test "the machines sound, and next dawn the bird gives them back" {
+  set_time_limit(120s)
+  tab = open_paused()
+  expect text_of(tab, "h2") == "Autumn, year 1"
+  expect ribbon_at(tab, 59, 19) == "OOO.OO.OOO..O.O.OOO"
+  expect not ribbon_at(tab, 51, 34).has('O')
+  skip_to(tab, 1)
+  expect ribbon_at(tab, 51, 34) == "OOO.OO.OOO..O.O.OOO"
+  expect ribbon_at(tab, 49, 24) == "W..W..W..W..W..W..W"
+  expect ribbon_at(tab, 35, 19) == "RR...RR...RRRRRRRRR"
+}
+
+test "the creek is drawn in green" {
+  set_time_limit(120s)
+  water = colors_from(open_paused(), 60, 57, 1)[0]
   expect water.g > water.r * 2
 }
 
-test "night darkens the sky, and leaves the moon bright" with test_tabs {
-  tab = open_tab("/")
-  tab.set_frame_rate(4)
-  wall = tab.bounding_box(css("canvas"))
-  (sky_x, moon_x, y) = (wall.width * 0.505, wall.width * 0.708, wall.height * 0.102)
-  expect tab.color_at(css("canvas"), sky_x, y).g > 140
-  wait(18s)
-  expect tab.color_at(css("canvas"), sky_x, y).g < 70
-  expect tab.color_at(css("canvas"), moon_x, y).g > 170
+test "by year thirty moss has the road, and the jackhammer has one orange square" {
+  set_time_limit(120s)
+  tab = open_paused()
+  expect colors_from(tab, 50, 28, 15).all(tar => tar.b > tar.g)
+  skip_to(tab, 33)
+  expect colors_from(tab, 50, 28, 15).all(moss => moss.g > moss.b + 15 and moss.g > moss.r + 15)
+  song = ribbon_at(tab, 51, 34)
+  expect song.bytes.count(tile => tile == 'O') == 1 and song.bytes.count(tile => tile == 'g') >= 10
+  expect song.replace("g", "O").replace("b", "O") == "OOO.OO.OOO..O.O.OOO"
+  expect text_of(tab, ".when > *")
+    == "Autumn, year 30 | 1 of the jackhammer’s 13 orange squares left"
+}
+
+test "night darkens the sky, and leaves the moon bright" {
+  set_time_limit(120s)
+  tab = open_paused()
+  expect colors_from(tab, 60, 6, 1)[0].g > 140
+  tab.click("Hurry")
+  wait(4s)
+  expect colors_from(tab, 60, 6, 1)[0].g < 70
+  expect colors_at(tab, [vec2(1275, 92)])[0].g > 170
+}
+
+test "the days pass only while it's playing, and run on past the end of the slider" {
+  set_time_limit(120s)
+  tab = open_paused()
+  skip_to(tab, 33)
+  wait(12s)
+  expect text_of(tab, "h2") == "Autumn, year 30"
+  tab.click("Play")
+  wait(5s)
+  expect text_of(tab, "h2") == "Autumn, year 30"
+  wait(5s)
+  tab.click("Pause")
+  expect text_of(tab, "h2") == "Winter, year 31"
+  expect tab.value("Years") == "34" and text_of(tab, ".years span") == "Year 1 | 31"
+}
+
+test "going back shows the same story, and the words follow the birds" {
+  set_time_limit(120s)
+  tab = open_paused()
+  skip_to(tab, 8)
+  expect text_of(tab, ".caption")
+    == "Wattle is gone. Myrtle takes the mound, and has never heard a machine."
+  song = ribbon_at(tab, 51, 34)
+  skip_to(tab, 30)
+  skip_to(tab, 4)
+  expect text_of(tab, ".caption") == "A young bird, Myrtle, has come to listen."
+  skip_to(tab, 8)
+  expect ribbon_at(tab, 51, 34) == song
+}
+
+test "it fits a phone" {
+  set_time_limit(120s)
+  expect not open_paused(width: 360, height: 740).overflows_horizontally(css("html"))
 }

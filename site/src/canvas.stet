@@ -12,7 +12,7 @@ fn animate(canvas: HTMLCanvasElement) {
   var shown = List.filled(laid.tiles.size, u32(0))
   var last_picture: Picture? = none
   loop {
-    current = player.current_picture()
+    current = Picture(player.tale.chronicle, player.today, player.seconds, F32(player.clock))
     if last_picture != current {
       colors = current.colors(laid.tiles)
       image.data.update((edit bytes) => laid.wall.recolor(edit bytes, shown, colors))

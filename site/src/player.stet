@@ -1,26 +1,36 @@
 // The page's state: which story is being told, and how far it has got.
 import ./rules/story { Story }
 import ./rules/timetable { Timetable }
-import ./scene/picture { Picture }
 
 // A hidden tab gets no frames, so a longer gap than this doesn't move the story any further.
-const longest_frame_ms = 250.0
+const longest_frame_ms = 500.0
 
 // The page opens with the jackhammer already in the air.
 const opening_seconds: F32 = 5.2
 
-var tale = Story(Random.below(1_000_000))
+// The slider reaches year 30 at first, and grows if the story is left to run on.
+const first_horizon = 33
+
+const hurried_pace = 4.0
+
+pub var tale = Story(chosen_seed() else Random.below(1_000_000))
 pub var day = 0
-var seconds = opening_seconds
+pub var seconds = opening_seconds
+pub var is_playing = not Window.matches_media("(prefers-reduced-motion: reduce)")
+pub var is_hurried = false
 
-// How long the mist and the water have been moving.
-var clock = 0.0
+// How long the mist and the water have been moving. They don't hurry.
+pub var clock = 0.0
 
-live today = Timetable(@tale.chronicle, @day)
+pub live today = Timetable(@tale.chronicle, @day)
+pub live horizon = max(first_horizon, @tale.days - 1)
 
-pub fn current_picture() -> Picture { Picture(@tale.chronicle, @today, @seconds, F32(@clock)) }
+// An address that ends in "?seed=7" always tells the same story.
+fn chosen_seed() -> Int? { Window.address().cut_text("?seed=").1?.to_int() }
 
 task pass_time {
+  run while @is_playing
+
   var last_frame = await Window.next_frame()
   loop {
     now = await Window.next_frame()
@@ -31,9 +41,27 @@ task pass_time {
 
 fn advance(passed: F64) {
   @clock += passed
-  @seconds += F32(passed)
+  @seconds += F32(if @is_hurried { passed * hurried_pace } else { passed })
   if @seconds < @today.length { return }
   @seconds -= @today.length
-  @tale.tell_through(@day + 1)
-  @day += 1
+  turn_to(@day + 1)
+}
+
+fn turn_to(new_day: Int) {
+  @tale.tell_through(new_day)
+  @day = new_day
+}
+
+// Lands at noon, when all of the day's songs are in the air.
+pub fn skip_to(new_day: Int) {
+  turn_to(new_day)
+  @seconds = @today.noon
+}
+
+pub fn toggle_playing() { @is_playing = not @is_playing }
+
+// Asking to hurry while it's paused sets it going.
+pub fn toggle_hurry() {
+  @is_hurried = not @is_hurried
+  if @is_hurried { @is_playing = true }
 }

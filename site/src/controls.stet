@@ -1,0 +1,42 @@
+import icons { Icon }
+import ./narrator
+import ./player
+import ./rules/calendar
+
+pub view Narration() {
+  live caption = narrator.caption(player.tale.chronicle, player.today, player.seconds)
+  live news = narrator.news(player.tale.chronicle, player.today, player.seconds)
+
+  <div class="words">
+    <p class="caption">{@caption}</p>
+    <p class="aside">{@news else ""}</p>
+  </div>
+}
+
+pub view Controls() {
+  <div class="controls">
+    <button
+      class="icon"
+      aria-label={if player.is_playing { "Pause" } else { "Play" }}
+      on.click={player.toggle_playing()}
+    >
+      <Icon name={if player.is_playing { icons.pause } else { icons.play }}/>
+    </button>
+    <div class="years">
+      <span>"Year 1"</span>
+      <input
+        type="range"
+        aria-label="Years"
+        aria-valuetext={narrator.date(player.day)}
+        min="0"
+        max={player.horizon}
+        value={player.day}
+        on.input={player.skip_to(value)}
+      />
+      <span>"{calendar.year(player.horizon)}"</span>
+    </div>
+    <button aria-pressed={player.is_hurried} on.click={player.toggle_hurry()}>
+      <Icon name={icons.fast_forward}/>"Hurry"
+    </button>
+  </div>
+}

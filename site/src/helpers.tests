@@ -1,0 +1,49 @@
+// Steps that the page tests share.
+import shading { Vec2 }
+import test_tabs { BrowserTab, TestColor, css, open_blank_tab, wait }
+import ./mosaic/grid { Cell }
+import ./mosaic/wall
+
+// The page opens paused for someone who asks for less motion, which saves a test many frames.
+pub fn open_paused(width: Int = 1280, height: Int = 800) -> BrowserTab {
+  tab = open_blank_tab()
+  tab.resize(width, height)
+  tab.set_reduced_motion(true)
+  tab.set_frame_rate(2)
+  tab.visit("/?seed=7")
+  tab
+}
+
+pub fn skip_to(tab: BrowserTab, day: Int) {
+  tab.type("Years", "{day}")
+  wait(1s)
+}
+
+pub fn text_of(tab: BrowserTab, selector: Str) -> Text { tab.texts(css(selector)).join(" | ") }
+
+pub fn colors_at(tab: BrowserTab, places: [Vec2]) -> List<TestColor> {
+  scale = tab.bounding_box(css("canvas")).width / F64(wall.width)
+  places.map(at => tab.color_at(css("canvas"), F64(at.x) * scale, F64(at.y) * scale))
+}
+
+// The colors on the canvas of `count` cells in a row.
+pub fn colors_from(tab: BrowserTab, column: Int, row: Int, count: Int) -> List<TestColor> {
+  colors_at(tab, List.filled_by(count, i => (Cell { column: column + i, row }).center()))
+}
+
+// Reads a ribbon off the canvas as Orange, White, Red, green and blue, with a dot for a dark tile.
+pub fn ribbon_at(tab: BrowserTab, column: Int, row: Int) -> Text {
+  colors_from(tab, column, row, 19).map(letter).join("")
+}
+
+fn letter(color: TestColor) -> Text {
+  TestColor { r, g, b, .. } = color
+  if max(r, max(g, b)) < 70 { return "." }
+  if min(r, min(g, b)) > 205 { return "W" }
+  if r > 190 and r > g {
+    return if g > b { "O" } else { "R" }
+  }
+
+  if b > 200 and b > g { return "b" }
+  if g > 125 and g > r + 40 and g > b + 40 { "g" } else { "?" }
+}
