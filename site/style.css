@@ -101,3 +101,7 @@ canvas { display: block; width: 100%; height: 100%; }
   h2 { font-size: 1.1rem; }
   .words { height: 5.2rem; }
 }
+
+@media (prefers-reduced-motion: no-preference) {
+  .frame { scroll-behavior: smooth; }
+}

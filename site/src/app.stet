@@ -1,15 +1,36 @@
+import browser
 import site
+import widgets/tooltips { Tooltips }
 import ./canvas { Mosaic }
-import ./controls { Controls, Narration }
+import ./controls { AboutSong, Controls, Narration }
 import ./narrator
 import ./player
+import ./songs { Ancestors, SongButtons }
 
 const config = site.Config { base: "./" }
+
+// A narrow screen shows only part of the wall. This is how far across its middle should be: on the
+// stack, on the crew, or on the singing bird.
+live point_of_interest = if player.touched is not none {
+  0.51
+} else if player.day == 0 {
+  0.53
+} else {
+  0.39
+}
+
+task slide_wall {
+  restart on @point_of_interest
+
+  await next_draw()
+  frame = document.element("div.frame")
+  frame.scroll_left = F64(frame.scroll_width) * @point_of_interest - F64(frame.client_width) / 2.0
+}
 
 view Page() {
   live tally = narrator.tally(player.tale.chronicle, player.today, player.seconds)
 
-  <main class="dark">
+  <main class="dark" on.keydown.escape={player.close()}>
     <header>
       <hgroup>
         <h1>"After the Road Crew Left"</h1>
@@ -23,11 +44,17 @@ view Page() {
     <div class="frame">
       <div class="wall">
         <Mosaic/>
+        if player.ancestors is some(shown) { <Ancestors shown={shown}/> } else { <SongButtons/> }
       </div>
     </div>
     <footer>
-      <Narration/>
-      <Controls/>
+      if player.touched is some(sung) {
+        <AboutSong sung={sung}/>
+      } else {
+        <Narration/>
+        <Controls/>
+      }
     </footer>
+    <Tooltips/>
   </main>
 }

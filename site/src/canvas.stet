@@ -5,6 +5,11 @@ import ./player
 import ./scene/gully { Gully }
 import ./scene/picture { Picture }
 
+fn current_picture() -> Picture {
+  moment = Picture(player.tale.chronicle, player.today, player.seconds, F32(player.clock))
+  Picture { ..moment, stack: player.ancestors, stack_age: player.stack_age }
+}
+
 fn animate(canvas: HTMLCanvasElement) {
   pen = canvas.get_context("2d") else return
   laid = Gully()
@@ -12,7 +17,7 @@ fn animate(canvas: HTMLCanvasElement) {
   var shown = List.filled(laid.tiles.size, u32(0))
   var last_picture: Picture? = none
   loop {
-    current = Picture(player.tale.chronicle, player.today, player.seconds, F32(player.clock))
+    current = current_picture()
     if last_picture != current {
       colors = current.colors(laid.tiles)
       image.data.update((edit bytes) => laid.wall.recolor(edit bytes, shown, colors))

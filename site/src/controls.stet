@@ -1,7 +1,9 @@
 import icons { Icon }
+import ./labels
 import ./narrator
 import ./player
 import ./rules/calendar
+import ./scene/ribbon { Ribbon }
 
 pub view Narration() {
   live caption = narrator.caption(player.tale.chronicle, player.today, player.seconds)
@@ -38,5 +40,16 @@ pub view Controls() {
     <button aria-pressed={player.is_hurried} on.click={player.toggle_hurry()}>
       <Icon name={icons.fast_forward}/>"Hurry"
     </button>
+  </div>
+}
+
+// This takes the place of the narration and the controls while a song's ancestors are showing.
+pub view AboutSong(sung: Ribbon) {
+  <div class="words">
+    <p class="caption">{labels.title(sung.telling)}</p>
+    <p class="aside">{labels.summary(player.tale.chronicle, sung.id)}</p>
+  </div>
+  <div class="controls">
+    <button autofocus on.click={player.close()}><Icon name={icons.x}/>"Back to the gully"</button>
   </div>
 }

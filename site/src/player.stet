@@ -1,6 +1,8 @@
 // The page's state: which story is being told, and how far it has got.
 import ./rules/story { Story }
 import ./rules/timetable { Timetable }
+import ./scene/ribbon { Ribbon }
+import ./scene/stack { Stack }
 
 // A hidden tab gets no frames, so a longer gap than this doesn't move the story any further.
 const longest_frame_ms = 500.0
@@ -16,20 +18,34 @@ const hurried_pace = 4.0
 pub var tale = Story(chosen_seed() else Random.below(1_000_000))
 pub var day = 0
 pub var seconds = opening_seconds
-pub var is_playing = not Window.matches_media("(prefers-reduced-motion: reduce)")
+pub var is_playing = not wants_less_motion()
 pub var is_hurried = false
 
 // How long the mist and the water have been moving. They don't hurry.
 pub var clock = 0.0
 
+// The song whose ancestors are showing. The story waits while there is one.
+pub var touched: Ribbon? = none
+pub var stack_age: F32 = 0
+var stack_page = 0
+
 pub live today = Timetable(@tale.chronicle, @day)
 pub live horizon = max(first_horizon, @tale.days - 1)
+live ribbons = ribbon.ribbons_for(@tale.chronicle, @today)
+
+pub live ribbons_in_air = @ribbons.filter(sung => {
+  sung.start <= @seconds and ribbon.strength(@today.hour(@seconds)) > 0
+})
+
+pub live ancestors = @touched.map(sung => Stack(@tale.chronicle, sung, @stack_page))
+
+fn wants_less_motion() -> Bool { Window.matches_media("(prefers-reduced-motion: reduce)") }
 
 // An address that ends in "?seed=7" always tells the same story.
 fn chosen_seed() -> Int? { Window.address().cut_text("?seed=").1?.to_int() }
 
 task pass_time {
-  run while @is_playing
+  run while @is_playing and @touched is none
 
   var last_frame = await Window.next_frame()
   loop {
@@ -64,4 +80,25 @@ pub fn toggle_playing() { @is_playing = not @is_playing }
 pub fn toggle_hurry() {
   @is_hurried = not @is_hurried
   if @is_hurried { @is_playing = true }
+}
+
+pub action open(sung: Ribbon) {
+  restart if running
+
+  @touched = sung
+  @stack_page = 0
+  @stack_age = if wants_less_motion() { stack.opening_seconds } else { 0 }
+  began = await Window.next_frame()
+  while @stack_age < stack.opening_seconds {
+    now = await Window.next_frame()
+    @stack_age = F32((now - began) / 1000.0)
+  }
+}
+
+pub fn turn_page(step: Int) { @stack_page += step }
+
+pub fn close() {
+  sung = @touched else return
+  Window.focus("song-{sung.id}")
+  @touched = none
 }

@@ -74,21 +74,19 @@ fn rehearse(edit chronicle: Chronicle, day: Int, bird: Int, sound: Sound, edit r
     telling.song.sound == sound and (telling.retelling?.bird else bird) <= bird
   }) else panic("nobody has made this sound")
 
+  heard = chronicle.tellings[parent].song
+
   // While the machines are there to correct him, he gets them right.
-  is_restless = faithful_run(chronicle, parent) >= patience(sound) or rng.chance(whim_chance)
+  is_restless = faithful_run(chronicle, parent) >= patience(heard) or rng.chance(whim_chance)
   swaps = is_restless and not calendar.is_crew_here(day)
-  loan = if swaps {
-    borrow(chronicle, day, chronicle.tellings[parent].song, edit rng)
-  } else {
-    none
-  }
+  loan = if swaps { borrow(chronicle, day, heard, edit rng) } else { none }
 
   chronicle.retell(day, Retelling { bird, parent, loan })
 }
 
-// How many times running a song can be retold unchanged.
-fn patience(sound: Sound) -> Int {
-  if sound == :jackhammer { 2 } else { 6 }
+// How many times running a song can be retold unchanged. Orange squares wear away fastest.
+fn patience(song: Song) -> Int {
+  if song.count_from(:jackhammer) > 1 { 2 } else { 6 }
 }
 
 fn faithful_run(chronicle: Chronicle, id: Int) -> Int {

@@ -47,8 +47,9 @@ pub fn Air.hem(edit self, cell: Cell, color: Rgb, strength: F32) {
   @tint(cell.moved(0, 1), color, strength)
 }
 
+// A tile that's half off the wall goes by the nearest cell that's on it.
 pub fn Air.over(self, cell: Cell, behind: Rgb) -> Rgb {
-  at = index(cell) else return behind
-  tint = @tints[at]
+  (column, row) = (cell.column.clamp(0, grid.columns - 1), cell.row.clamp(0, grid.rows - 1))
+  tint = @tints[row * grid.columns + column]
   if tint.a == 0 { behind } else { behind * (1 - tint.a) + tint.rgb() }
 }

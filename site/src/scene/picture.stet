@@ -9,6 +9,7 @@ import ./lyrebird { Perch }
 import ./pose { Pose }
 import ./ribbon { Ribbon }
 import ./scenery
+import ./stack { Stack }
 import ./weather { Weather }
 
 // All that the tiles' colors depend on.
@@ -19,6 +20,8 @@ pub data Picture {
   weather: Weather,
   poses: List<Pose>,
   crew: Crew,
+  stack: Stack? = none,
+  stack_age: F32 = 0,
 }
 
 pub fn Picture.new(
@@ -49,6 +52,11 @@ pub fn Picture.colors(self, tiles: [Tile]) -> List<u32> {
 
 fn Picture.songs(self) -> Air {
   var songs = Air()
+  if @stack is some(ancestors) {
+    ancestors.lay(edit songs, @stack_age)
+    return songs
+  }
+
   for sung in @ribbons {
     sung.lay(edit songs, @seconds, @weather.clock, ribbon.strength(@hour))
   }

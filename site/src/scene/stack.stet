@@ -1,0 +1,96 @@
+// A song with its ancestors stacked beneath it, on the open tiles down the middle of the gully.
+import shading { abs, mix, smoothstep }
+import ../mosaic/grid { Cell }
+import ../rules/chronicle { Chronicle, Telling }
+import ../rules/lineage { Version }
+import ./air { Air, ink, tone_color }
+import ./ribbon { Ribbon }
+
+const middle_column = 60
+const top_row = 6
+const bottom_row = 56
+const most_rungs = (bottom_row - top_row) / 2 + 1
+
+// A longer line is shown a page at a time, between the song, two folds and the machine.
+const page_size = most_rungs - 4
+
+// The song glides to the top of the stack, and then its ancestors unroll.
+const gliding_seconds: F32 = 0.5
+pub const opening_seconds: F32 = 1.6
+
+// A fold stands for so many versions that are on other pages.
+pub type Entry = version(Version) | later_fold(Int) | earlier_fold(Int)
+
+// `cell` is where its first tile goes, and `telling` is the first one of its version.
+pub data Rung { entry: Entry, telling: Telling?, cell: Cell }
+
+// `lane` is where the song was when it was touched.
+pub data Stack { lane: Cell, beats: Int, rungs: List<Rung> }
+
+pub fn Stack.new(chronicle: Chronicle, touched: Ribbon, page: Int) -> Stack {
+  entries = folded(lineage.trace_back(chronicle, touched.id), page)
+  beats = touched.telling.song.tiles.size
+  spacing = if (entries.size - 1) * 3 <= bottom_row - top_row { 3 } else { 2 }
+
+  // The song keeps its height if there's room beneath it, and otherwise the stack is centered.
+  lowest = bottom_row - (entries.size - 1) * spacing
+  first_row = if touched.lane.row <= lowest { touched.lane.row } else { (top_row + lowest) / 2 }
+  rungs = List.filled_by(entries.size, i => Rung {
+    entry: entries[i],
+    telling: if entries[i] is :version(version) { chronicle.tellings[version.first] } else { none },
+    cell: Cell { column: middle_column - beats / 2, row: first_row + i * spacing },
+  })
+
+  Stack { lane: touched.lane, beats, rungs }
+}
+
+fn folded(versions: [Version], page: Int) -> List<Entry> {
+  all = versions.map(version => Entry.version(version))
+  if all.size <= most_rungs { return all }
+
+  root = all.size - 1
+  from = 1 + page * page_size
+  to = min(from + page_size, root)
+  var entries: List<Entry> = [all[0]]
+  if from > 1 { entries.push(:later_fold(from - 1)) }
+  entries.extend(all[from..to])
+  if to < root { entries.push(:earlier_fold(root - to)) }
+  entries.push(all[root])
+  entries
+}
+
+// `age` is how many seconds ago the song was touched.
+pub fn Stack.lay(self, edit air: Air, age: F32) {
+  glided = smoothstep(0, gliding_seconds, age)
+  dim_gully(edit air, glided)
+  unrolled = smoothstep(gliding_seconds, opening_seconds, age) * F32(@rungs.size)
+  for i, rung in @rungs {
+    telling = rung.telling else continue
+    if i == 0 {
+      lay_version(edit air, telling, between(@lane, rung.cell, glided), 1)
+    } else {
+      lay_version(edit air, telling, rung.cell, smoothstep(0, 1, unrolled - F32(i)))
+    }
+  }
+}
+
+// It's darkest down the middle, where the labels have to be read.
+fn dim_gully(edit air: Air, strength: F32) {
+  for column in 0..grid.columns {
+    darkness = mix(0.93, 0.45, smoothstep(24, 40, abs(F32(column - middle_column))))
+    for row in 0..grid.rows { air.tint(Cell { column, row }, ink, darkness * strength) }
+  }
+}
+
+// A swapped tile casts its color down toward the one that it replaced.
+fn lay_version(edit air: Air, telling: Telling, first: Cell, shown: F32) {
+  for beat, tone in telling.song.tiles {
+    color = tone_color(tone, beat, 0)
+    air.tint(first.moved(beat, 0), color, shown)
+    if telling.retelling?.loan?.beat == beat { air.tint(first.moved(beat, 1), color, shown * 0.28) }
+  }
+}
+
+fn between(from: Cell, to: Cell, along: F32) -> Cell {
+  grid.cell_at(from.center().mix(to.center(), along))
+}

@@ -1,0 +1,78 @@
+// What lies over the wall: a clear button on each ribbon, and the labels of a stack of ancestors.
+import ./labels
+import ./mosaic/grid { Cell }
+import ./mosaic/wall
+import ./player
+import ./scene/stack { Rung, Stack }
+
+fn percent_across(columns: Int) -> F64 { F64(columns) * 100.0 / F64(grid.columns) }
+fn percent_down(cell: Cell) -> F64 { F64(cell.center().y / wall.height * 100) }
+
+pub view SongButtons() {
+  for ribbon in player.ribbons_in_air {
+    beats = ribbon.telling.song.tiles.size
+    <button
+      id="song-{ribbon.id}"
+      class="song plain"
+      aria-label={labels.title(ribbon.telling)}
+      data-tip={labels.title(ribbon.telling)}
+      style.left="{percent_across(ribbon.lane.column - 1)}%"
+      style.width="{percent_across(beats + 2)}%"
+      style.top="{percent_down(ribbon.lane.moved(beats / 2, 0))}%"
+      on.click={player.open(ribbon)}
+    ></button>
+  }
+}
+
+pub view Ancestors(shown: Stack) {
+  <div class="backdrop" on.click={player.close()}></div>
+  <ol class="ancestors" aria-label="Ancestors" tabindex="-1">
+    for i, rung in shown.rungs key i { <Ancestor rung={rung} beats={shown.beats}/> }
+  </ol>
+}
+
+view Ancestor(rung: Rung, beats: Int) {
+  (before, after) = (rung.cell.moved(-1, 0), rung.cell.moved(beats, 0))
+
+  <li>
+    match rung.entry {
+      :version(version) => {
+        <span
+          class="who"
+          style.left="{percent_across(before.column)}%"
+          style.top="{percent_down(before)}%"
+        >
+          {labels.who_and_when(player.tale.chronicle, version)}
+        </span>
+        <span
+          class="what"
+          style.left="{percent_across(after.column + 1)}%"
+          style.top="{percent_down(after)}%"
+        >
+          {labels.what_changed(player.tale.chronicle, version)}
+          if version.times > 1 { <small>" · sung {version.times} times"</small> }
+        </span>
+      }
+      :later_fold(count) => <Fold
+        rung={rung}
+        label={count.with_noun("later version", "later versions")}
+        step={-1}
+      />
+      :earlier_fold(count) => <Fold
+        rung={rung}
+        label={count.with_noun("earlier version", "earlier versions")}
+        step={1}
+      />
+    }
+  </li>
+}
+
+view Fold(rung: Rung, label: Str, step: Int) {
+  <button
+    class="fold link"
+    style.top="{percent_down(Cell { ..rung.cell, column: grid.columns / 2 })}%"
+    on.click={player.turn_page(step)}
+  >
+    "{label}…"
+  </button>
+}

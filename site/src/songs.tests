@@ -1,0 +1,90 @@
+import test_tabs { BrowserTab, css, role, wait }
+import ./helpers { open_paused, ribbon_at, skip_to, text_of }
+
+with test_tabs
+
+// Touches the wall where the morning's first song hangs.
+fn touch_first_song(tab: BrowserTab) {
+  box = tab.bounding_box(css(".wall"))
+  tab.point_at(css(".wall"), box.width * 0.5, box.height * 0.575)
+  tab.pointer_down()
+  tab.pointer_up()
+  wait(1s)
+}
+
+test "a touched song has its ancestors beneath it, a tile apart, back to the machine" {
+  set_time_limit(120s)
+  tab = open_paused()
+  skip_to(tab, 9)
+  song = ribbon_at(tab, 51, 34)
+  touch_first_song(tab)
+  expect text_of(tab, ".caption") == "The jackhammer, as Myrtle sings it"
+
+  // Wattle sang it 3 + 1 + 1 + 1 + 3 + 1 times from day 2 to 7, and Myrtle on days 7, 8 and 9.
+  swaps = song.bytes.count(tile => tile is 'g' | 'b')
+  expect text_of(tab, ".aside") == "13 retellings, 2 birds and {swaps} swaps away from the machine."
+
+  changes = tab.texts(css(".what"))
+  rows = List.filled_by(changes.size, i => ribbon_at(tab, 51, 34 + 3 * i))
+  expect rows[0] == song and rows.last() == "OOO.OO.OOO..O.O.OOO"
+  expect changes.last() == "the jackhammer"
+  for i in 1..rows.size {
+    var new_tiles = ""
+    for beat, tile in rows[i - 1].bytes {
+      if tile != rows[i][beat] { new_tiles.push(tile) }
+    }
+
+    change = changes[i - 1]
+    expect new_tiles
+      == (if change.contains("creek") { "g" } else if change.contains("rain") { "b" } else { "" })
+  }
+}
+
+test "only a song that has begun can be touched, and a machine has no ancestors" {
+  set_time_limit(120s)
+  tab = open_paused()
+  expect tab.count(css(".song")) == 3
+  tab.click("The jackhammer itself")
+  expect tab.texts(css(".who")) == ["The crew, year 1"]
+  expect text_of(tab, ".aside") == "It has no ancestors. This is where a song begins."
+  tab.press("escape")
+  expect tab.is_focused(role(:button, "The jackhammer itself")) and tab.is_visible("Play")
+}
+
+test "the story waits for the ancestors, and a double click leaves them open" {
+  set_time_limit(120s)
+  tab = open_paused()
+  skip_to(tab, 3)
+  tab.click("Hurry")
+  tab.double_click("The chainsaw, as Wattle sings it")
+  wait(10s)
+  expect tab.is_visible("Back to the gully") and text_of(tab, "h2") == "Spring, year 1"
+  tab.click(css(".backdrop"))
+  wait(3s)
+  expect not tab.is_visible("Back to the gully") and text_of(tab, "h2") == "Summer, year 1"
+}
+
+test "a very long line is folded, and still ends at the machine" {
+  set_time_limit(180s)
+  tab = open_paused()
+  skip_to(tab, 33)
+  tab.click("Hurry")
+  wait(70s)
+  tab.click("Pause")
+  skip_to(tab, 47)
+  touch_first_song(tab)
+  first_page = tab.texts(css(".who"))
+  expect first_page.size == 24 and first_page.last() == "The crew, year 1"
+  tab.click(css(".fold"))
+  second_page = tab.texts(css(".who"))
+  expect second_page[0] == first_page[0]
+  expect second_page[second_page.size - 2..] == ["Wattle, year 1", "The crew, year 1"]
+  tab.click("22 later versions…")
+  expect tab.texts(css(".who")) == first_page
+
+  // The next song to be touched starts at its first page.
+  tab.click(css(".fold"))
+  tab.click("Back to the gully")
+  touch_first_song(tab)
+  expect tab.texts(css(".who")) == first_page
+}
