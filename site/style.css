@@ -100,6 +100,9 @@ canvas { display: block; width: 100%; height: 100%; }
   .when { flex-basis: 100%; text-align: left; }
   h2 { font-size: 1.1rem; }
   .words { height: 5.2rem; }
+  .controls { flex-wrap: wrap; align-content: start; height: 5.5rem; }
+  .controls button { flex: 1 0 auto; }
+  .years { flex-basis: 100%; order: -1; }
 }
 
 @media (prefers-reduced-motion: no-preference) {

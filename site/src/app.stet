@@ -1,11 +1,14 @@
 import browser
 import site
 import widgets/tooltips { Tooltips }
+import ./audio/speaker { Speaker, WebSpeaker }
 import ./canvas { Mosaic }
 import ./controls { AboutSong, Controls, Narration }
 import ./narrator
 import ./player
 import ./songs { Ancestors, SongButtons }
+
+with Speaker = WebSpeaker {}
 
 const config = site.Config { base: "./" }
 

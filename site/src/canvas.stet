@@ -7,7 +7,12 @@ import ./scene/picture { Picture }
 
 fn current_picture() -> Picture {
   moment = Picture(player.tale.chronicle, player.today, player.seconds, F32(player.clock))
-  Picture { ..moment, stack: player.ancestors, stack_age: player.stack_age }
+  Picture {
+    ..moment,
+    stack: player.ancestors,
+    stack_age: player.stack_age,
+    sounding_rung: player.sounding_rung,
+  }
 }
 
 fn animate(canvas: HTMLCanvasElement) {

@@ -40,16 +40,31 @@ pub view Controls() {
     <button aria-pressed={player.is_hurried} on.click={player.toggle_hurry()}>
       <Icon name={icons.fast_forward}/>"Hurry"
     </button>
+    <button aria-pressed={player.is_audible} on.click={player.toggle_sound()}>
+      <Icon name={if player.is_audible { icons.volume_2 } else { icons.volume_x }}/>"Sound"
+    </button>
   </div>
 }
 
 // This takes the place of the narration and the controls while a song's ancestors are showing.
 pub view AboutSong(sung: Ribbon) {
+  live is_reciting = player.sounding_rung is not none
+
   <div class="words">
     <p class="caption">{labels.title(sung.telling)}</p>
     <p class="aside">{labels.summary(player.tale.chronicle, sung.id)}</p>
   </div>
   <div class="controls">
+    <button on.click={if @is_reciting { player.stop_reciting() } else { player.recite() }}>
+      <Icon name={if @is_reciting { icons.square } else { icons.volume_2 }}/>
+      if @is_reciting {
+        "Stop"
+      } else if sung.telling.retelling is none {
+        "Hear it"
+      } else {
+        "Hear it change"
+      }
+    </button>
     <button autofocus on.click={player.close()}><Icon name={icons.x}/>"Back to the gully"</button>
   </div>
 }

@@ -1,7 +1,7 @@
 // The words under the picture. They tell only of what has already been seen.
 import ./rules/birds
 import ./rules/calendar
-import ./rules/chronicle { Chronicle }
+import ./rules/chronicle { Chronicle, Telling }
 import ./rules/song { Song }
 import ./rules/timetable { Timetable }
 
@@ -10,7 +10,7 @@ pub fn date(day: Int) -> Text { "{calendar.season(day).title}, year {calendar.ye
 // How much of the jackhammer is left in the latest version that was sung from the mound.
 fn orange_squares(chronicle: Chronicle, timetable: Timetable, seconds: F32) -> Int {
   latest = timetable.cues.last_where(cue => cue.start <= seconds) else panic("the creek is silent")
-  sung = chronicle.tellings[..latest.id + 1].last_where(telling => {
+  sung: read Telling? = chronicle.tellings[..latest.id + 1].last_where(telling => {
     telling.song.sound == :jackhammer and telling.retelling?.bird == birds.elder(telling.day)
   })
 

@@ -1,4 +1,5 @@
 // The page's state: which story is being told, and how far it has got.
+import ./audio/speaker { Speaker }
 import ./rules/story { Story }
 import ./rules/timetable { Timetable }
 import ./scene/ribbon { Ribbon }
@@ -14,12 +15,14 @@ const opening_seconds: F32 = 5.2
 const first_horizon = 33
 
 const hurried_pace = 4.0
+const time_per_ancestor = 1700ms
 
 pub var tale = Story(chosen_seed() else Random.below(1_000_000))
 pub var day = 0
 pub var seconds = opening_seconds
 pub var is_playing = not wants_less_motion()
 pub var is_hurried = false
+pub var is_audible = false
 
 // How long the mist and the water have been moving. They don't hurry.
 pub var clock = 0.0
@@ -28,6 +31,9 @@ pub var clock = 0.0
 pub var touched: Ribbon? = none
 pub var stack_age: F32 = 0
 var stack_page = 0
+
+// The rung of the stack that's being played aloud.
+pub var sounding_rung: Int? = none
 
 pub live today = Timetable(@tale.chronicle, @day)
 pub live horizon = max(first_horizon, @tale.days - 1)
@@ -57,9 +63,14 @@ task pass_time {
 
 fn advance(passed: F64) {
   @clock += passed
+  before = @seconds
   @seconds += F32(if @is_hurried { passed * hurried_pace } else { passed })
+  for sung in @ribbons {
+    if @is_audible and before <= sung.start < @seconds { Speaker.play(sung.telling.song.tiles) }
+  }
+
   if @seconds < @today.length { return }
-  @seconds -= @today.length
+  @seconds = 0
   turn_to(@day + 1)
 }
 
@@ -82,6 +93,11 @@ pub fn toggle_hurry() {
   if @is_hurried { @is_playing = true }
 }
 
+pub fn toggle_sound() {
+  @is_audible = not @is_audible
+  if @is_audible { Speaker.wake() } else { Speaker.hush() }
+}
+
 pub action open(sung: Ribbon) {
   restart if running
 
@@ -95,10 +111,36 @@ pub action open(sung: Ribbon) {
   }
 }
 
-pub fn turn_page(step: Int) { @stack_page += step }
+pub fn turn_page(step: Int) {
+  stop_reciting()
+  @stack_page += step
+}
+
+// Plays the stack aloud, from the machine up.
+pub action recite() {
+  skip if running
+
+  rungs = @ancestors?.rungs else return
+  Speaker.wake()
+  for i, rung in reverse rungs {
+    telling = rung.telling else continue
+    @sounding_rung = i
+    Speaker.play(telling.song.tiles)
+    await sleep(time_per_ancestor)
+  }
+
+  @sounding_rung = none
+}
+
+pub fn stop_reciting() {
+  recite.stop()
+  Speaker.hush()
+  @sounding_rung = none
+}
 
 pub fn close() {
   sung = @touched else return
+  stop_reciting()
   Window.focus("song-{sung.id}")
   @touched = none
 }

@@ -25,16 +25,18 @@ pub view SongButtons() {
 }
 
 pub view Ancestors(shown: Stack) {
-  <div class="backdrop" on.click={player.close()}></div>
+  <div class="backdrop" role="presentation" on.click={player.close()}></div>
   <ol class="ancestors" aria-label="Ancestors" tabindex="-1">
-    for i, rung in shown.rungs key i { <Ancestor rung={rung} beats={shown.beats}/> }
+    for i, rung in shown.rungs key i {
+      <Ancestor rung={rung} beats={shown.beats} is_sounding={player.sounding_rung == i}/>
+    }
   </ol>
 }
 
-view Ancestor(rung: Rung, beats: Int) {
+view Ancestor(rung: Rung, beats: Int, is_sounding: Bool) {
   (before, after) = (rung.cell.moved(-1, 0), rung.cell.moved(beats, 0))
 
-  <li>
+  <li class.sounding={is_sounding}>
     match rung.entry {
       :version(version) => {
         <span

@@ -133,11 +133,11 @@ pub data Crew { workers: F32, truck_driven: Int, jolted: Sound? }
 pub fn Crew.new(chronicle: Chronicle, timetable: Timetable, seconds: F32) -> Crew {
   // This counts in days from the start of their last one.
   time = F32(timetable.day - (calendar.crew_days - 1)) + timetable.hour(seconds)
-  running = timetable.sounding(chronicle, seconds).first_where(telling => telling.retelling is none)
+  running = timetable.sounding(chronicle, seconds).filter(telling => telling.retelling is none)
   Crew {
     workers: smoothstep(0.55, 0.51, time),
     truck_driven: (smoothstep(0.55, 0.7, time) * way_out).to_int_clamped(),
-    jolted: if fract(seconds * 5) < 0.5 { running?.song.sound } else { none },
+    jolted: if fract(seconds * 5) < 0.5 { running.first()?.song.sound } else { none },
   }
 }
 

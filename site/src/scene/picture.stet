@@ -22,6 +22,7 @@ pub data Picture {
   crew: Crew,
   stack: Stack? = none,
   stack_age: F32 = 0,
+  sounding_rung: Int? = none,
 }
 
 pub fn Picture.new(
@@ -53,7 +54,7 @@ pub fn Picture.colors(self, tiles: [Tile]) -> List<u32> {
 fn Picture.songs(self) -> Air {
   var songs = Air()
   if @stack is some(ancestors) {
-    ancestors.lay(edit songs, @stack_age)
+    ancestors.lay(edit songs, @stack_age, @sounding_rung)
     return songs
   }
 

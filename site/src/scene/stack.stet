@@ -59,17 +59,19 @@ fn folded(versions: [Version], page: Int) -> List<Entry> {
   entries
 }
 
-// `age` is how many seconds ago the song was touched.
-pub fn Stack.lay(self, edit air: Air, age: F32) {
+// `age` is how many seconds ago the song was touched. While one rung is `sounding`, the rest are
+// dim.
+pub fn Stack.lay(self, edit air: Air, age: F32, sounding: Int?) {
   glided = smoothstep(0, gliding_seconds, age)
   dim_gully(edit air, glided)
   unrolled = smoothstep(gliding_seconds, opening_seconds, age) * F32(@rungs.size)
   for i, rung in @rungs {
     telling = rung.telling else continue
+    brightness: F32 = if sounding is none or sounding == i { 1 } else { 0.35 }
     if i == 0 {
-      lay_version(edit air, telling, between(@lane, rung.cell, glided), 1)
+      lay_version(edit air, telling, between(@lane, rung.cell, glided), brightness)
     } else {
-      lay_version(edit air, telling, rung.cell, smoothstep(0, 1, unrolled - F32(i)))
+      lay_version(edit air, telling, rung.cell, brightness * smoothstep(0, 1, unrolled - F32(i)))
     }
   }
 }
