@@ -58,11 +58,12 @@ fn Picture.songs(self) -> Air {
     return songs
   }
 
+  // Tiles fly behind the songs that have landed, so that none of those seems to change.
+  for sung in @ribbons { sung.fly(edit songs, @ribbons, @seconds, @weather.clock) }
   for sung in @ribbons {
     sung.lay(edit songs, @seconds, @weather.clock, ribbon.strength(@hour))
   }
 
-  for sung in @ribbons { sung.fly(edit songs, @ribbons, @seconds, @weather.clock) }
   songs
 }
 
