@@ -41,8 +41,12 @@ header, footer {
 }
 
 .frame { border-radius: 6px; overflow: auto hidden; box-shadow: 0 0 0 1px var(--edge); }
+.slide-hint { display: none; margin-block: -0.4rem; color: var(--lichen); font-size: 0.7rem; text-align: center; }
 .wall { position: relative; aspect-ratio: 2; min-width: 58rem; container-type: inline-size; }
 canvas { display: block; width: 100%; height: 100%; }
+
+/* A song's name can hang over the next song, which still has to take a click. */
+.floating-panel { pointer-events: none; }
 
 /* The words change as the story goes on, and mustn't move the wall when they do. */
 .words { display: grid; align-content: start; flex: 1; height: 3rem; }
@@ -65,6 +69,7 @@ canvas { display: block; width: 100%; height: 100%; }
     linear-gradient(90deg, #ff7d14, #c9b23c 40%, #3fe07c 75%, #17b56e) center / 100% 9px no-repeat;
 }
 
+.years input:focus-visible { outline: 2px solid var(--orange); outline-offset: 1px; border-radius: 4px; }
 .years input::-webkit-slider-runnable-track { height: 22px; background: none; }
 .years input::-moz-range-track { background: none; }
 
@@ -73,6 +78,8 @@ canvas { display: block; width: 100%; height: 100%; }
   width: 16px;
   height: 22px;
   margin: 0;
+  outline: none;
+  box-shadow: none;
   border: 2px solid var(--night);
   border-radius: 4px;
   background: var(--cream);
@@ -99,6 +106,7 @@ canvas { display: block; width: 100%; height: 100%; }
 @media (max-width: 44rem) {
   .when { flex-basis: 100%; text-align: left; }
   h2 { font-size: 1.1rem; }
+  .slide-hint { display: block; }
   .words { height: 5.2rem; }
   .controls { flex-wrap: wrap; align-content: start; height: 5.5rem; }
   .controls button { flex: 1 0 auto; }

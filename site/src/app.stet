@@ -15,7 +15,7 @@ const config = site.Config { base: "./" }
 // A narrow screen shows only part of the wall. This is how far across its middle should be: on the
 // stack, on the crew, or on the singing bird.
 live point_of_interest = if player.touched is not none {
-  0.51
+  0.505
 } else if player.day == 0 {
   0.53
 } else {
@@ -50,6 +50,7 @@ view Page() {
         if player.ancestors is some(shown) { <Ancestors shown={shown}/> } else { <SongButtons/> }
       </div>
     </div>
+    <p class="slide-hint">"‹ slide to look along the gully ›"</p>
     <footer>
       if player.touched is some(sung) {
         <AboutSong sung={sung}/>

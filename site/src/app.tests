@@ -1,5 +1,5 @@
 import shading { vec2 }
-import test_tabs { css, wait }
+import test_tabs { css, open_tab, wait }
 import ./helpers { colors_at, colors_from, open_paused, ribbon_at, skip_to, text_of }
 
 with test_tabs
@@ -74,7 +74,34 @@ test "going back shows the same story, and the words follow the birds" {
   expect ribbon_at(tab, 51, 34) == song
 }
 
-test "it fits a phone" {
+test "it fits a phone, and slides a touched song's ancestors into view" {
   set_time_limit(120s)
-  expect not open_paused(width: 360, height: 740).overflows_horizontally(css("html"))
+  tab = open_paused(width: 360, height: 740)
+  expect not tab.overflows_horizontally(css("html"))
+  tab.resize(390, 800)
+  skip_to(tab, 9)
+  tab.click("The jackhammer, as Myrtle sings it")
+  wait(1s)
+  labels = tab.bounding_boxes(css(".who, .what"))
+  expect labels.size > 10 and labels.all(box => box.x >= 0.0 and box.x + box.width <= 390.0)
+}
+
+test "it plays by itself, and a touched song unrolls down to the machine" {
+  set_time_limit(120s)
+  tab = open_tab("/")
+  tab.set_frame_rate(2)
+  expect not tab.is_visible("The chainsaw itself")
+  wait(2s)
+  expect tab.is_visible("The chainsaw itself")
+  skip_to(tab, 1)
+  tab.click("The reversing truck, as Wattle sings it")
+  wait(3s)
+  expect ribbon_at(tab, 51, 24) == "W..W..W..W..W..W..W"
+  expect ribbon_at(tab, 51, 27) == "W..W..W..W..W..W..W"
+  expect ribbon_at(tab, 51, 30) == "..................."
+}
+
+test "nothing breaks under random pressing" {
+  set_time_limit(240s)
+  open_paused().run_random_steps(30)
 }

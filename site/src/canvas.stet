@@ -5,6 +5,9 @@ import ./player
 import ./scene/gully { Gully }
 import ./scene/picture { Picture }
 
+// The tiles don't move, so about thirty pictures a second look smooth, and spare the battery.
+const ms_between_pictures = 28.0
+
 fn current_picture() -> Picture {
   moment = Picture(player.tale.chronicle, player.today, player.seconds, F32(player.clock))
   Picture {
@@ -21,6 +24,7 @@ fn animate(canvas: HTMLCanvasElement) {
   image = pen.create_image_data(pixels_wide, pixels_high)
   var shown = List.filled(laid.tiles.size, u32(0))
   var last_picture: Picture? = none
+  var shown_at = 0.0
   loop {
     current = current_picture()
     if last_picture != current {
@@ -31,7 +35,14 @@ fn animate(canvas: HTMLCanvasElement) {
       last_picture = current
     }
 
-    _ = await Window.next_frame()
+    shown_at = await frame_after(shown_at + ms_between_pictures)
+  }
+}
+
+fn frame_after(earliest: F64) -> F64 {
+  loop {
+    now = await Window.next_frame()
+    if now >= earliest { return now }
   }
 }
 

@@ -6,7 +6,7 @@ const days_on_mound = 6
 const first_handover = 8
 
 const names: List<Text> = [
-  "Wattle", "Myrtle", "Bracken", "Sassafras", "Lichen", "Blackwood", "Tussock", "Hazel", "Sedge",
+  "Wattle", "Myrtle", "Bracken", "Sassafras", "Lichen", "Banksia", "Tussock", "Hazel", "Sedge",
 ]
 
 pub fn name(bird: Int) -> Text {
