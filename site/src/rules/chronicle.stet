@@ -2,7 +2,7 @@
 // rules, so whatever is read from one has kept them.
 import ./birds
 import ./calendar
-import ./song { Song, Sound, differ_by_one_at_most }
+import ./song { Song, Sound, differ_by_one_at_most, source_of }
 
 // The tile at `beat` is swapped for the one at `from_beat` in the telling numbered `from`.
 pub data Loan { beat: Int, from: Int, from_beat: Int }
@@ -18,7 +18,17 @@ pub type Refusal = out_of_order | crew_is_gone | never_heard | not_creek_or_rain
 pub type Chronicle { pub readonly tellings: List<Telling> }
   claim every id in 0..@tellings.size { is_honest(@tellings, id) }
   claim every id in 1..@tellings.size { @tellings[id - 1].day <= @tellings[id].day }
+  // However often a song is retold, it never picks up a tile of another machine.
+  claim every telling in @tellings { is_unmixed(telling.song) }
 
+spec fn is_unmixed(song: Song) -> Bool {
+  every tone in song.tiles {
+    source_of(tone) is none | some(:creek) | some(:rain) or source_of(tone) == song.sound
+  }
+}
+
+// The real thing is always its original self. A bird's song is one that he heard, but for at most
+// one tile, which he heard from the creek or the rain.
 spec fn is_honest(tellings: [Telling], id: Int) -> Bool {
   Telling { day, song, retelling } = tellings[id]
   Retelling { bird, parent, loan } = retelling
@@ -67,6 +77,11 @@ pub fn Chronicle.retell(edit self, day: Int, retelling: Retelling) {
       and added.day == day
       and added.retelling == retelling
       and @tellings == old @tellings + [added]
+  }
+
+  // A bird who's here is always allowed to repeat what he has heard.
+  claim if retelling.loan is none and birds.is_in_gully(retelling.bird, day) {
+    succeeds == (old @has_heard(retelling.bird, retelling.parent) and not old @is_past(day))
   }
 
   if @is_past(day) { fail Refusal.out_of_order }
