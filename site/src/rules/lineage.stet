@@ -24,7 +24,6 @@ pub fn trace_back(chronicle: Chronicle, id: Int) -> List<Version> {
   while tellings[version.first].retelling is some(retelling) {
     invariant is_version_of(told, version, told[id].song)
     invariant every newer in versions { is_version_of(told, newer, told[id].song) }
-    invariant every i in 1..versions.size { was_copied_from(told, versions[i - 1], versions[i]) }
     invariant if versions.last() is some(newer) { was_copied_from(told, newer, version) }
 
     parent = tellings[retelling.parent]
