@@ -1,4 +1,4 @@
-import test_tabs { BrowserTab, css, role, wait }
+import test_tabs { BrowserTab, becomes_true, css, role, wait }
 import ./helpers { open_paused, ribbon_at, skip_to, text_of }
 
 with test_tabs
@@ -87,4 +87,14 @@ test "a very long line is folded, and still ends at the machine" {
   tab.click("Back to the gully")
   touch_first_song(tab)
   expect tab.texts(css(".who")) == first_page
+}
+
+test "songs that have faded into the night can't be touched" {
+  set_time_limit(120s)
+  tab = open_paused()
+  skip_to(tab, 1)
+  expect tab.count(css(".song")) == 7
+  tab.click("Play")
+  expect becomes_true(13s, () => tab.count(css(".song")) == 0)
+  expect tab.value("Years") == "1"
 }
