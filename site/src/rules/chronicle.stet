@@ -17,9 +17,21 @@ pub type Refusal = out_of_order | crew_is_gone | never_heard | not_creek_or_rain
 
 pub type Chronicle { pub readonly tellings: List<Telling> }
   claim every id in 0..@tellings.size { is_honest(@tellings, id) }
-  claim every id in 1..@tellings.size { @tellings[id - 1].day <= @tellings[id].day }
+  claim every later in 0..@tellings.size {
+    every earlier in 0..later { @tellings[earlier].day <= @tellings[later].day }
+  }
+  // A swap that's recorded was really made.
+  claim every telling in @tellings {
+    if telling.retelling?.loan is some(loan) { has_borrowed(@tellings, telling.song, loan) }
+  }
   // However often a song is retold, it never picks up a tile of another machine.
   claim every telling in @tellings { is_unmixed(telling.song) }
+
+spec fn has_borrowed(tellings: [Telling], song: Song, loan: Loan) -> Bool {
+  song.tiles.get(loan.beat) is some(tone)
+    and tellings.get(loan.from) is some(lender)
+    and lender.song.tiles.get(loan.from_beat) == tone
+}
 
 spec fn is_unmixed(song: Song) -> Bool {
   every tone in song.tiles {
@@ -59,6 +71,8 @@ pub fn Chronicle.new() -> Chronicle { Chronicle { tellings: [] } }
 
 // A machine, the creek or the rain makes its own sound.
 pub fn Chronicle.ring_out(edit self, day: Int, sound: Sound) {
+  spec is_there = not sound.is_machine or calendar.is_crew_here(day)
+  claim succeeds == (is_there and ends_by(old @tellings, day))
   claim if fails {
     identical(self, old self)
   } else {
@@ -79,10 +93,8 @@ pub fn Chronicle.retell(edit self, day: Int, retelling: Retelling) {
       and @tellings == old @tellings + [added]
   }
 
-  // A bird who's here is always allowed to repeat what he has heard.
-  claim if retelling.loan is none and birds.is_in_gully(retelling.bird, day) {
-    succeeds == (old @has_heard(retelling.bird, retelling.parent) and not old @is_past(day))
-  }
+  // Nothing honest is refused, whether it's a faithful copy or a swap.
+  claim succeeds == may_retell(old @tellings, day, retelling)
 
   if @is_past(day) { fail Refusal.out_of_order }
   if not birds.is_in_gully(retelling.bird, day) { fail Refusal.never_heard }
@@ -100,6 +112,27 @@ pub fn Chronicle.retell(edit self, day: Int, retelling: Retelling) {
   @tellings.push(Telling { day, song, retelling })
 }
 
+pub spec fn may_retell(tellings: [Telling], day: Int, retelling: Retelling) -> Bool {
+  Retelling { bird, parent, loan } = retelling
+  ends_by(tellings, day)
+    and birds.is_in_gully(bird, day)
+    and heard_before(tellings, bird, parent, tellings.size)
+    and if loan is some(lent) { may_borrow(tellings, bird, tellings[parent].song, lent) }
+}
+
+pub spec fn may_borrow(tellings: [Telling], bird: Int, song: Song, loan: Loan) -> Bool {
+  heard_before(tellings, bird, loan.from, tellings.size)
+    and tellings[loan.from].song.sound is :creek | :rain
+    and tellings[loan.from].retelling is none
+    and tellings[loan.from].song.tiles.get(loan.from_beat) is some(tone)
+    and tone != :rest
+    and song.can_swap(loan.beat)
+}
+
+pub spec fn ends_by(tellings: [Telling], day: Int) -> Bool {
+  every telling in tellings { telling.day <= day }
+}
+
 fn Chronicle.is_past(self, day: Int) -> Bool { @tellings.last() is some(last) and day < last.day }
 
 fn Chronicle.has_heard(self, bird: Int, id: Int) -> Bool {
@@ -113,18 +146,39 @@ fn Chronicle.recall(self, bird: Int, id: Int) -> Telling {
 
 // The numbers of a day's tellings.
 pub fn Chronicle.ids_on(self, day: Int) -> List<Int> {
+  claim every id in result { @tellings.get(id)?.day == day }
+  claim every id in 0..@tellings.size {
+    if @tellings[id].day == day { result.has(id) }
+  }
+
+  claim every i in 1..result.size { result[i - 1] < result[i] }
+
   first = @tellings.partition_point(telling => telling.day < day)
   end = @tellings.partition_point(telling => telling.day <= day)
-  List.filled_by(end - first, i => first + i)
+  ids = List.filled_by(end - first, i => first + i)
+  prove every id in first..end { ids[id - first] == id and ids.has(id) }
+  ids
 }
 
 // The number of the telling in which a sound itself was heard on a day, if it was.
 pub fn Chronicle.rang_out(self, day: Int, sound: Sound) -> Int? {
+  claim if result is some(id) {
+    @tellings.get(id) is some(told) and is_ringing(told, day, sound)
+  }
+
+  claim if result is none {
+    every told in @tellings { not is_ringing(told, day, sound) }
+  }
+
   for id in @ids_on(day) {
     if @tellings[id].song.sound == sound and @tellings[id].retelling is none { return id }
   }
 
   none
+}
+
+pub spec fn is_ringing(telling: Telling, day: Int, sound: Sound) -> Bool {
+  telling.day == day and telling.song.sound == sound and telling.retelling is none
 }
 
 // It would spoil the story if a bird who came after the roadworks could copy a machine itself.

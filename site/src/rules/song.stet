@@ -65,6 +65,10 @@ pub fn Song.count_from(self, source: Sound) -> Int {
 
 // Any tile can go, except a rest and the last tile that's left of the original.
 pub fn Song.can_swap(self, beat: Int) -> Bool {
+  spec is_sounded = @tiles.get(beat) is some(tile) and tile != :rest
+  spec spares_one = any i in 0..@tiles.size { i != beat and source_of(@tiles[i]) == @sound }
+  claim result == (is_sounded and spares_one)
+
   if not (0 <= beat < @tiles.size) or @tiles[beat] == :rest { return false }
   for other, tone in @tiles {
     if other != beat and source_of(tone) == @sound { return true }
