@@ -1,9 +1,10 @@
 // Decides what happens on each day: whether it rains, who sings what, and which tiles they swap. It
-// only proposes, and the chronicle refuses anything that would break a rule.
+// only proposes, and the chronicle refuses anything that would break a rule. That would stop the
+// page, so the claims here show that it never happens.
 import random { Rng }
 import ./birds
 import ./calendar { Season }
-import ./chronicle { Chronicle, Loan, Retelling }
+import ./chronicle { Chronicle, Loan, Refusal, Retelling, Telling, ends_by, is_ringing, may_borrow }
 import ./song { Song, Sound, source_of }
 
 const rain_chance = 0.35
@@ -14,6 +15,7 @@ const most_rain_in_jackhammer = 2
 
 // The same seed always tells the same story, however far ahead it's told at a time.
 pub type Story { seed: Int, pub readonly days: Int, pub readonly chronicle: Chronicle }
+  claim is_ready_for(@chronicle.tellings, @days)
 
 pub fn Story.new(seed: Int) -> Story {
   var story = Story { seed, days: 0, chronicle: Chronicle() }
@@ -22,6 +24,12 @@ pub fn Story.new(seed: Int) -> Story {
 }
 
 pub fn Story.tell_through(edit self, last_day: Int) {
+  claim tell_day never failed
+  claim @days > last_day
+
+  // What has been told is never rewritten.
+  claim (old @chronicle.tellings).is_prefix_of(@chronicle.tellings)
+
   while @days <= last_day {
     var rng = random.stream(@seed, @days)
     tell_day(edit @chronicle, @days, edit rng) catch refusal {
@@ -33,6 +41,10 @@ pub fn Story.tell_through(edit self, last_day: Int) {
 }
 
 fn tell_day(edit chronicle: Chronicle, day: Int, edit rng: Rng) {
+  proved require is_ready_for(chronicle.tellings, day)
+  claim succeeds and is_ready_for(chronicle.tellings, day + 1)
+  claim (old chronicle.tellings).is_prefix_of(chronicle.tellings)
+
   chronicle.ring_out(day, :creek)
   if not calendar.is_crew_here(day) and rng.chance(rain_chance) { chronicle.ring_out(day, :rain) }
 
@@ -46,8 +58,16 @@ fn tell_day(edit chronicle: Chronicle, day: Int, edit rng: Rng) {
 }
 
 fn tell_dawn(edit chronicle: Chronicle, day: Int, edit rng: Rng) {
+  proved require 0 < day < chronicle.tellings.size and is_ready_for(chronicle.tellings, day)
+  claim succeeds and ends_by(chronicle.tellings, day) and is_ready_for(chronicle.tellings, day + 1)
+  claim (old chronicle.tellings).is_prefix_of(chronicle.tellings)
+
   sounds = repertoire(calendar.season(day))
-  for sound in sounds {
+  for at, sound in sounds {
+    invariant ends_by(chronicle.tellings, day)
+    invariant (old chronicle.tellings).is_prefix_of(chronicle.tellings)
+    invariant every sung in sounds[..at] { was_kept_up(chronicle.tellings, sung, day) }
+
     rehearse(edit chronicle, day, birds.elder(day), sound, edit rng)
   }
 
@@ -55,11 +75,19 @@ fn tell_dawn(edit chronicle: Chronicle, day: Int, edit rng: Rng) {
   youngster = birds.youngster(day) else return
   if day == birds.arrival_day(youngster) { return }
   for sound in sounds[..min(2, sounds.size - 1)] {
+    invariant ends_by(chronicle.tellings, day)
+    invariant (old chronicle.tellings).is_prefix_of(chronicle.tellings)
+    invariant every sung in sounds { was_kept_up(chronicle.tellings, sung, day) }
+
     rehearse(edit chronicle, day, youngster, sound, edit rng)
   }
 }
 
 fn repertoire(season: Season) -> List<Sound> {
+  claim every sound: Sound {
+    result.has(sound) == (sound.is_machine and not is_rested(sound, season))
+  }
+
   match season {
     :autumn => [:jackhammer, :truck, :chainsaw]
     :winter => [:jackhammer, :truck, :jackhammer, :chainsaw, :truck, :jackhammer]
@@ -70,9 +98,18 @@ fn repertoire(season: Season) -> List<Sound> {
 
 // A bird copies the latest version that he has heard, but takes no lessons from a younger bird.
 fn rehearse(edit chronicle: Chronicle, day: Int, bird: Int, sound: Sound, edit rng: Rng) {
+  proved require ends_by(chronicle.tellings, day) and birds.is_in_gully(bird, day)
+  proved require has_lesson(chronicle.tellings, bird, sound, birds.arrival_day(bird))
+  claim succeeds
+  claim chronicle.tellings.last() is some(sung)
+    and chronicle.tellings == old chronicle.tellings + [sung]
+    and sung.day == day
+    and sung.song.sound == sound
+    and sung.retelling?.bird == bird
+
   parent = chronicle.tellings.find_last_where(telling => {
     telling.song.sound == sound and (telling.retelling?.bird else bird) <= bird
-  }) else panic("nobody has made this sound")
+  }) else fail Refusal.never_heard
 
   heard = chronicle.tellings[parent].song
 
@@ -95,6 +132,17 @@ fn faithful_run(chronicle: Chronicle, id: Int) -> Int {
 }
 
 fn borrow(chronicle: Chronicle, day: Int, song: Song, edit rng: Rng) -> Loan? {
+  claim if result is some(loan) {
+    every bird: Int {
+      if birds.is_in_gully(bird, day) { may_borrow(chronicle.tellings, bird, song, loan) }
+    }
+  }
+
+  // He never swaps a tile for one just like it.
+  claim if result is some(loan) {
+    chronicle.tellings.get(loan.from)?.song.tiles.get(loan.from_beat) != song.tiles.get(loan.beat)
+  }
+
   wants_rain = song.sound != :jackhammer or song.count_from(:rain) < most_rain_in_jackhammer
   rain = if wants_rain { chronicle.rang_out(day, :rain) } else { none }
   from = rain else try chronicle.rang_out(day, :creek)
@@ -106,7 +154,38 @@ fn borrow(chronicle: Chronicle, day: Int, song: Song, edit rng: Rng) -> Loan? {
 
 // The machine's own tiles wear away first.
 fn loosest_beats(song: Song) -> List<Int> {
+  claim every beat in result { song.can_swap(beat) }
+
   loose = List.filled_by(song.tiles.size, beat => beat).filter(beat => song.can_swap(beat))
   unworn = loose.filter(beat => source_of(song.tiles[beat]) == song.sound)
   if unworn.is_empty() { loose } else { unworn }
+}
+
+// No machine's song goes unsung for two days running, so the next bird is there in time to hear it.
+spec fn is_ready_for(tellings: [Telling], day: Int) -> Bool {
+  // The creek sounds daily, so there are never enough days to overflow a bird's dates.
+  0 <= day <= tellings.size and ends_by(tellings, day) and every sound: Sound {
+    if day > 0 and sound.is_machine { was_kept_up(tellings, sound, last_due(sound, day - 1)) }
+  }
+}
+
+spec fn last_due(sound: Sound, day: Int) -> Int {
+  if is_rested(sound, calendar.season(day)) { day - 1 } else { day }
+}
+
+spec fn is_rested(sound: Sound, season: Season) -> Bool { sound == :truck and season == :summer }
+
+// The machine itself, or the bird on the mound, has made this sound since a day.
+spec fn was_kept_up(tellings: [Telling], sound: Sound, since: Int) -> Bool {
+  any told in tellings {
+    told.song.sound == sound
+      and told.day >= since
+      and if told.retelling is some(retelling) { retelling.bird == birds.elder(told.day) }
+  }
+}
+
+spec fn has_lesson(tellings: [Telling], bird: Int, sound: Sound, since: Int) -> Bool {
+  any told in tellings {
+    told.song.sound == sound and told.day >= since and (told.retelling?.bird else bird) <= bird
+  }
 }
