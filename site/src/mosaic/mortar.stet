@@ -2,7 +2,7 @@
 // those that are already down.
 import shading { random, smoothstep }
 import ./shape { Shape }
-import ./wall { Stone, Wall, pixels_high, pixels_wide }
+import ./wall { Stone, Wall, are_apart, has_no_repeats, never_overlap, pixels_high, pixels_wide }
 
 const pixels_per_unit = F32(pixels_wide) / wall.width
 
@@ -10,8 +10,14 @@ const pixels_per_unit = F32(pixels_wide) / wall.width
 const bevel: F32 = 2.2
 const grout_gloss: F32 = 0.4
 
-// `room` has each pixel's distance from the nearest tile, which is 0 or less once it's covered.
+// `room` has each pixel's distance from the nearest tile, which is 0 once it's covered.
 pub type Mortar { room: List<F32>, stones: List<Stone> }
+  claim never_overlap(@stones)
+  claim every stone in @stones { is_marked(stone, @room) }
+
+spec fn is_marked(stone: Stone, room: [F32]) -> Bool {
+  every pixel in stone.pixels { pixel < room.size and room[pixel] <= 0 }
+}
 
 pub fn Mortar.new() -> Mortar {
   Mortar { room: List.filled(pixels_wide * pixels_high, bevel), stones: [] }
@@ -30,14 +36,20 @@ pub fn Mortar.set(edit self, shape: Shape) -> Bool {
 
   var stone = Stone {}
   for row in from.y.to_int_clamped(0, pixels_high)..to.y.to_int_clamped(0, pixels_high) {
+    invariant every laid in @stones { is_marked(laid, @room) and are_apart(stone, laid) }
+    invariant is_marked(stone, @room) and has_no_repeats(stone.pixels)
+
     y = (F32(row) + 0.5) / pixels_per_unit
     for column in from.x.to_int_clamped(0, pixels_wide)..to.x.to_int_clamped(0, pixels_wide) {
+      invariant every laid in @stones { is_marked(laid, @room) and are_apart(stone, laid) }
+      invariant is_marked(stone, @room) and has_no_repeats(stone.pixels)
+
       pixel = row * pixels_wide + column
       room = @room[pixel]
       if room <= 0 { continue }
       x = (F32(column) + 0.5) / pixels_per_unit
       depth = min(min(a.depth(x, y), b.depth(x, y)), min(c.depth(x, y), d.depth(x, y)))
-      @room[pixel] = min(room, -depth)
+      @room[pixel] = if depth < 0 { min(room, -depth) } else { 0 }
       if depth < 0 { continue }
       face = 1 + (x - center.x) * tilt_x + (y - center.y) * tilt_y
       stone.pixels.push(u32(pixel))
