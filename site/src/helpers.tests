@@ -3,6 +3,7 @@ import shading { Vec2 }
 import test_tabs { BrowserTab, TestColor, css, open_blank_tab, wait }
 import ./mosaic/grid { Cell }
 import ./mosaic/wall
+import ./scene/fixtures { usual_seed }
 
 // The page opens paused for someone who asks for less motion, which saves a test many frames.
 pub fn open_paused(width: Int = 1280, height: Int = 800) -> BrowserTab {
@@ -10,7 +11,7 @@ pub fn open_paused(width: Int = 1280, height: Int = 800) -> BrowserTab {
   tab.resize(width, height)
   tab.set_reduced_motion(true)
   tab.set_frame_rate(2)
-  tab.visit("/?seed=7")
+  tab.visit("/?seed={usual_seed}")
   tab
 }
 

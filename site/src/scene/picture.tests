@@ -1,6 +1,7 @@
 import shading { white }
 import ../rules/story { Story }
 import ./gully { Gully }
+import ./fixtures { noon_of }
 
 test "a tile that's flying past never changes a song that has landed" {
   var story = Story(7)
@@ -18,13 +19,6 @@ test "a tile that's flying past never changes a song that has landed" {
   }
 }
 
-fn noon_of(day: Int) -> Picture {
-  var story = Story(7)
-  story.tell_through(day)
-  timetable = Timetable(story.chronicle, day)
-  Picture(story.chronicle, timetable, timetable.noon, 0)
-}
-
 test "the young bird's tiles show the ground until he comes" {
   tiles = Gully().tiles.filter(tile => tile.part is :plumage(:log, _))
   (before, after) = (noon_of(3), noon_of(4))
@@ -34,7 +28,7 @@ test "the young bird's tiles show the ground until he comes" {
 }
 
 test "rain is seen on just the days when it's heard" {
-  days = List.filled_by(20, noon_of)
+  days = List.filled_by(20, day => noon_of(day))
   seen = days.map(day => day.weather.rain > 0)
   expect seen == days.map(day => day.ribbons.any(sung => sung.telling.song.sound == :rain))
   expect seen.has(true) and seen.has(false)
