@@ -28,6 +28,28 @@ pub data Rung { entry: Entry, telling: Telling?, cell: Cell }
 pub data Stack { lane: Cell, beats: Int, rungs: List<Rung> }
 
 pub fn Stack.new(chronicle: Chronicle, touched: Ribbon, page: Int) -> Stack {
+  // The rungs are the touched song's own line, and each holds its version's tiles.
+  claim accounts_for(
+    result.rungs.map(rung => rung.entry),
+    lineage.trace_back(chronicle, touched.id),
+  )
+  claim every rung in result.rungs {
+    if rung.entry is :version(version) {
+      rung.telling == chronicle.tellings.get(version.first)
+    } else {
+      rung.telling is none
+    }
+  }
+
+  // Each rung is straight beneath the last, so the rhythm lines up, and none runs off the wall.
+  claim every i in 1..result.rungs.size {
+    is_beneath(result.rungs[i].cell, result.rungs[i - 1].cell)
+  }
+
+  claim every rung in result.rungs {
+    min(top_row, touched.lane.row) <= rung.cell.row <= bottom_row
+  }
+
   entries = folded(lineage.trace_back(chronicle, touched.id), page)
   beats = touched.telling.song.tiles.size
   spacing = if (entries.size - 1) * 3 <= bottom_row - top_row { 3 } else { 2 }
@@ -44,7 +66,36 @@ pub fn Stack.new(chronicle: Chronicle, touched: Ribbon, page: Int) -> Stack {
   Stack { lane: touched.lane, beats, rungs }
 }
 
+// There's a row between them, for a swapped tile to cast its color on.
+spec fn is_beneath(lower: Cell, upper: Cell) -> Bool {
+  lower.column == upper.column and lower.row >= upper.row + 2
+}
+
+// Every version is either in its place or counted in a fold, and neither end is ever folded.
+spec fn accounts_for(entries: [Entry], versions: [Version]) -> Bool {
+  entries.sum(span) == versions.size
+    and entries.first() is some(:version(_))
+    and entries.last() is some(:version(_))
+    and every i, entry in entries {
+      span(entry) > 0
+        and if entry is :version(version) { versions.get(entries[..i].sum(span)) == version }
+    }
+}
+
+spec fn span(entry: Entry) -> Int {
+  match entry {
+    :version(_) => 1
+    :later_fold(count) | :earlier_fold(count) => count
+  }
+}
+
 fn folded(versions: [Version], page: Int) -> List<Entry> {
+  proved require versions.size > 0
+  claim accounts_for(result, versions) and result.size <= most_rungs
+  claim if versions.size <= most_rungs {
+    every entry in result { entry is :version(_) }
+  }
+
   all = versions.map(version => Entry.version(version))
   if all.size <= most_rungs { return all }
 
