@@ -1,9 +1,10 @@
 // Steps that the page tests share.
-import shading { Vec2 }
+import shading { Vec2, rgb }
 import test_tabs { BrowserTab, TestColor, css, open_blank_tab, wait }
 import ./mosaic/grid { Cell }
 import ./mosaic/wall
-import ./scene/fixtures { usual_seed }
+import ./rules/song { Tone }
+import ./scene/fixtures { tone_shown_by, usual_seed }
 
 // The page opens paused for someone who asks for less motion, which saves a test many frames.
 pub fn open_paused(width: Int = 1280, height: Int = 800) -> BrowserTab {
@@ -30,6 +31,14 @@ pub fn colors_at(tab: BrowserTab, places: [Vec2]) -> List<TestColor> {
 // The colors on the canvas of `count` cells in a row.
 pub fn colors_from(tab: BrowserTab, column: Int, row: Int, count: Int) -> List<TestColor> {
   colors_at(tab, List.filled_by(count, i => (Cell { column: column + i, row }).center()))
+}
+
+// Unlike `ribbon_at`, this tells the creek's three tiles apart, and the rain's two.
+pub fn tones_at(tab: BrowserTab, column: Int, row: Int, count: Int) -> List<Tone> {
+  colors_from(tab, column, row, count).map(seen => {
+    tone_shown_by(rgb(F32(seen.r), F32(seen.g), F32(seen.b)) / 255)
+      else panic("no one tone is colored {seen.r} {seen.g} {seen.b}, as a tile in row {row} is")
+  })
 }
 
 // Reads a ribbon off the canvas as Orange, White, Red, green and blue, with a dot for a dark tile.

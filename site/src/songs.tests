@@ -1,5 +1,8 @@
+import shading { vec2 }
 import test_tabs { BrowserTab, becomes_true, css, role, wait }
-import ./helpers { open_paused, ribbon_at, skip_to, text_of }
+import ./helpers { open_paused, ribbon_at, skip_to, text_of, tones_at }
+import ./rules/song { Tone }
+import ./scene/fixtures { line_of, told_through }
 
 with test_tabs
 
@@ -10,6 +13,34 @@ fn touch_first_song(tab: BrowserTab) {
   tab.pointer_down()
   tab.pointer_up()
   wait(1s)
+}
+
+fn first_songs_line(day: Int) -> List<List<Tone>> {
+  told = told_through(day)
+  id = told.tellings.find_where(sung => sung.day == day and sung.retelling is not none)
+    else panic("nobody sang")
+  line_of(told, id)
+}
+
+// Reads the tiles that are level with each label, as a visitor would.
+fn rows_beside(tab: BrowserTab, selector: Str) -> List<List<Tone>> {
+  canvas = tab.bounding_box(css("canvas"))
+  tab.bounding_boxes(css(selector)).map(box => {
+    inner_end = (canvas.x + canvas.width / 2.0).clamp(box.x, box.x + box.width)
+    at = vec2(F32(inner_end - canvas.x), F32(box.y + box.height / 2.0 - canvas.y))
+    tones_at(tab, 51, grid.cell_at(at * (wall.width / F32(canvas.width))).row, 19)
+  })
+}
+
+test "in year thirty, each of the jackhammer's ancestors is on the canvas, between its labels" {
+  set_time_limit(120s)
+  tab = open_paused()
+  skip_to(tab, 33)
+  touch_first_song(tab)
+  line = first_songs_line(33)
+  expect line.size > 20
+  expect rows_beside(tab, ".who") == line
+  expect rows_beside(tab, ".what") == line
 }
 
 test "a touched song has its ancestors beneath it, a tile apart, back to the machine" {
@@ -75,7 +106,12 @@ test "a very long line is folded, and still ends at the machine" {
   touch_first_song(tab)
   first_page = tab.texts(css(".who"))
   expect first_page.size == 24 and first_page.last() == "The crew, year 1"
+  line = first_songs_line(47)
+  expect rows_beside(tab, ".who") == line[..23] + line[line.size - 1..]
+  expect text_of(tab, ".fold") == "{line.size - 24} earlier versions…"
   tab.click(css(".fold"))
+  wait(1s)
+  expect rows_beside(tab, ".who") == line[..1] + line[23..]
   second_page = tab.texts(css(".who"))
   expect second_page[0] == first_page[0]
   expect second_page[second_page.size - 2..] == ["Wattle, year 1", "The crew, year 1"]

@@ -1,3 +1,7 @@
+import shading { white }
+import ../rules/song { Tone }
+import ../rules/timetable { Timetable }
+import ./fixtures { line_of, told_through, tone_shown_by }
 import ./gully { Gully }
 
 test "every page has the song and the machine, and the pages show each ancestor once, in order" {
@@ -30,4 +34,51 @@ test "each beat of a stack lies on exactly one tile of the wall" {
   for row in top_row..=bottom_row {
     for column in 51..70 { expect tiles_in.get(Cell { column, row }) == 1 }
   }
+}
+
+// The rows down the middle of the wall that have a song on them, with a cell more on each side.
+fn rows_shown(shown: Stack) -> List<List<Tone?>> {
+  var tints = Air()
+  shown.lay(edit tints, opening_seconds, none)
+  margin = if shown.beats == 19 { 50 } else { 54 }
+  rows = List.filled_by(grid.rows, row => {
+    List.filled_by(
+      shown.beats + 2,
+      i => tone_shown_by(tints.over(Cell { column: margin + i, row }, white)),
+    )
+  })
+
+  rows.filter(row => row.any(tone => tone is not none and tone != :rest))
+}
+
+fn between_rests(tiles: [Tone]) -> List<Tone?> {
+  List.filled_by(tiles.size + 2, i => some(tiles.get(i - 1) else :rest))
+}
+
+fn expect_every_page_drawn(told: Chronicle, sung: Ribbon) {
+  line = line_of(told, sung.id).map(tiles => between_rests(tiles))
+  if line.size <= 26 {
+    expect rows_shown(Stack(told, sung, 0)) == line
+    return
+  }
+
+  root = line.size - 1
+  for page, middle in line[1..root].chunks(22).list() {
+    expect rows_shown(Stack(told, sung, page)) == line[..1] + middle + line[root..]
+  }
+}
+
+test "any song's ancestors are drawn straight beneath it, on every page" (seed: u32, day: u8) {
+  set_time_limit(120s)
+  told = told_through(day, seed: seed)
+  for sung in ribbon.ribbons_for(told, Timetable(told, day)) { expect_every_page_drawn(told, sung) }
+}
+
+test "a jackhammer's ancestors are still all drawn after two centuries" {
+  told = told_through(203)
+  sung = ribbon.ribbons_for(told, Timetable(told, 203))
+      .first_where(sung => sung.telling.song.sound == :jackhammer)
+    else panic("he didn't sing it")
+  expect line_of(told, sung.id).size > 4 * 22
+  expect_every_page_drawn(told, sung)
 }
