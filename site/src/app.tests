@@ -1,5 +1,5 @@
 import shading { vec2 }
-import test_tabs { css, open_tab, wait }
+import test_tabs { TestColor, css, open_tab, wait }
 import ./helpers { colors_at, colors_from, open_paused, ribbon_at, skip_to, text_of }
 
 with test_tabs
@@ -33,6 +33,24 @@ test "by year thirty moss has the road, and the jackhammer has one orange square
   expect song.replace("g", "O").replace("b", "O") == "OOO.OO.OOO..O.O.OOO"
   expect text_of(tab, ".when > *")
     == "Autumn, year 30 | 1 of the jackhammer’s 13 orange squares left"
+}
+
+test "as it plays, the old jackhammer's green tiles ripple, and its other tiles hold still" {
+  set_time_limit(120s)
+  tab = open_paused()
+  skip_to(tab, 33)
+  song = ribbon_at(tab, 51, 34)
+  tab.click("Play")
+  var frames = List<List<TestColor>>()
+  for _ in 0..6 {
+    wait(500ms)
+    frames.push(colors_from(tab, 51, 34, 19))
+  }
+
+  for beat, tile in song.bytes {
+    levels = frames.map(frame => frame[beat].g).sorted()
+    expect if tile == 'g' { levels[5] - levels[0] > 15 } else { levels[5] == levels[0] }
+  }
 }
 
 test "night darkens the sky, and leaves the moon bright" {

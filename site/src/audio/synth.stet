@@ -49,3 +49,8 @@ test "every tile is heard on its own beat, and every rest is silent" {
     expect if tone == :rest { peak == 0 } else { 0.2 < peak < 1 }
   }
 }
+
+test "no two tones sound the same, so a swap can be heard" {
+  (one, other) = (each(Tone.all), each(Tone.all))
+  expect (samples([one]) == samples([other])) == (one == other)
+}

@@ -6,6 +6,7 @@ import ../rules/song { Tone }
 import ../rules/story { Story }
 import ../rules/timetable { Timetable }
 import ./air { tone_code }
+import ./gully { Tile }
 import ./picture { Picture }
 
 // The page tests open the story with this seed.
@@ -21,6 +22,13 @@ pub fn noon_of(day: Int, clock: F32 = 0) -> Picture {
   told = told_through(day)
   today = Timetable(told, day)
   Picture(told, today, today.noon, clock)
+}
+
+// The colors that the canvas is given for these tiles.
+pub fn shown_on(tiles: [Tile], moment: Picture) -> List<Rgb> {
+  moment.colors(tiles).map(bytes => {
+    rgb(F32(bytes & 255), F32((bytes >> 8) & 255), F32((bytes >> 16) & 255)) / 255
+  })
 }
 
 // A plain model of a stack: the tiles of every ancestor, leaving out a bird's own repeats.

@@ -1,7 +1,7 @@
 import shading { white }
 import ../rules/story { Story }
 import ./gully { Gully }
-import ./fixtures { noon_of }
+import ./fixtures { noon_of, shown_on, told_through, tone_shown_by }
 
 test "a tile that's flying past never changes a song that has landed" {
   var story = Story(7)
@@ -32,4 +32,23 @@ test "rain is seen on just the days when it's heard" {
   seen = days.map(day => day.weather.rain > 0)
   expect seen == days.map(day => day.ribbons.any(sung => sung.telling.song.sound == :rain))
   expect seen.has(true) and seen.has(false)
+}
+
+test "from noon until night, all of a day's songs are on the wall, tile for tile" {
+  set_time_limit(120s)
+  tile_in = Map.of(Gully().tiles, tile => (tile.cell, tile))
+  told = told_through(40)
+  for day in 0..=40 {
+    today = Timetable(told, day)
+    sung = told.tellings.filter(telling => telling.day == day)
+    for seconds in [today.noon, today.noon + 5] {
+      moment = Picture(told, today, seconds, F32(day))
+      seen = moment.ribbons.map(hung => {
+        tiles = List.filled_by(hung.telling.song.tiles.size, i => tile_in[hung.lane.moved(i, 0)])
+        shown_on(tiles, moment).filter_map(tone_shown_by)
+      })
+
+      expect seen == sung.map(telling => telling.song.tiles)
+    }
+  }
 }
