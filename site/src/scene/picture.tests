@@ -1,7 +1,7 @@
 import shading { white }
 import ../rules/story { Story }
 import ./gully { Gully }
-import ./fixtures { noon_of, shown_on, told_through, tone_shown_by }
+import ./fixtures { brightness, noon_of, shown_on, told_through, tone_shown_by }
 
 test "a tile that's flying past never changes a song that has landed" {
   var story = Story(7)
@@ -51,4 +51,35 @@ test "from noon until night, all of a day's songs are on the wall, tile for tile
       expect seen == sung.map(telling => telling.song.tiles)
     }
   }
+}
+
+fn moment_of(day: Int, seconds: F32, clock: F32 = 0) -> Picture {
+  told = told_through(day)
+  Picture(told, Timetable(told, day), seconds, clock)
+}
+
+test "he's seen to throw his tail forward and shake it, and only while he's displaying" {
+  // These are over his back, against the dark bank.
+  ahead = Gully().tiles.filter(tile => {
+    tile.part is :fan(:mound, _) and tile.at.x > Perch.mound.x + 60 and tile.at.y > 510
+  })
+
+  feathered = [moment_of(3, 4), moment_of(3, 4, clock: 0.2), moment_of(0, 4), moment_of(3, 11)].map(
+    moment => {
+      shown_on(ahead, moment).map(color => brightness(color) > 0.55)
+    }
+  )
+
+  expect feathered[0].count(is_feather => is_feather) > 50
+  expect feathered[0] != feathered[1]
+  expect not feathered[2].has(true) and not feathered[3].has(true)
+}
+
+test "the crew's yellow is seen in its one autumn, and never again" {
+  site = Gully().tiles.filter(tile => tile.part is :worksite(_))
+  yellow = [0, 1, 2, 5, 33].map(day => {
+    shown_on(site, noon_of(day)).count(color => color.r > 0.8 and color.g > 0.65 and color.b < 0.3)
+  })
+
+  expect yellow[0] > 100 and yellow[1] > 100 and yellow[2..] == [0, 0, 0]
 }

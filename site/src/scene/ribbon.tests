@@ -1,4 +1,5 @@
 import ../rules/story { Story }
+import ./fixtures { tone_shown_by }
 import ./gully { Gully }
 
 fn ribbons_on(seed: Int, day: Int) -> List<Ribbon> {
@@ -33,4 +34,17 @@ test "each beat of a ribbon comes to rest on exactly one tile of the wall" {
   ribbons = List.filled_by(14, day => day).flat_map(day => ribbons_on(1, day))
   expect Set.of(ribbons.map(ribbon => ribbon.lane)).size == 13
   for cell in ribbons.flat_map(cells) { expect tiles_in.get(cell) == 1 }
+}
+
+test "a bird's song sets out from his own beak, and nothing of it shows before then" {
+  (bird, perch) = each((0, Perch.mound), (1, Perch.log))
+  sung = ribbons_on(7, 5).first_where(hung => hung.telling.retelling?.bird == bird)
+    else panic("he didn't sing")
+  beak = grid.cell_at(perch.beak())
+  var tints = Air()
+  sung.fly(edit tints, [], sung.start - 0.01, 0)
+  sung.lay(edit tints, sung.start - 0.01, 0, 1)
+  expect tints == Air()
+  sung.fly(edit tints, [], sung.start, 0)
+  expect tone_shown_by(tints.over(beak, ink)) == sung.telling.song.tiles[0]
 }
