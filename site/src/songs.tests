@@ -2,7 +2,7 @@ import shading { vec2 }
 import test_tabs { BrowserTab, becomes_true, css, role, wait }
 import ./helpers { open_paused, ribbon_at, skip_to, text_of, tones_at }
 import ./rules/song { Tone }
-import ./scene/fixtures { line_of, told_through }
+import ./scene/fixtures { line_of, noon_of, told_through }
 
 with test_tabs
 
@@ -10,6 +10,14 @@ with test_tabs
 fn touch_first_song(tab: BrowserTab) {
   box = tab.bounding_box(css(".wall"))
   tab.point_at(css(".wall"), box.width * 0.5, box.height * 0.575)
+  tab.pointer_down()
+  tab.pointer_up()
+  wait(1s)
+}
+
+fn touch_cell(tab: BrowserTab, cell: Cell) {
+  at = cell.center() * (F32(tab.bounding_box(css(".wall")).width) / wall.width)
+  tab.point_at(css(".wall"), F64(at.x), F64(at.y))
   tab.pointer_down()
   tab.pointer_up()
   wait(1s)
@@ -43,6 +51,24 @@ test "in year thirty, each of the jackhammer's ancestors is on the canvas, betwe
   expect rows_beside(tab, ".what") == line
 }
 
+test "touching either end of any song opens its own ancestors" {
+  set_time_limit(240s)
+
+  // Between them these days use every lane, with the machines, a young bird and the rain.
+  day = each(1, 6, 10)
+  tab = open_paused()
+  skip_to(tab, day)
+  for sung in noon_of(day).ribbons {
+    line = line_of(told_through(day), sung.id)
+    for beat in [0, sung.telling.song.tiles.size - 1] {
+      touch_cell(tab, sung.lane.moved(beat, 0))
+      expect text_of(tab, ".caption") == labels.title(sung.telling)
+      if sung.telling.song.sound.is_machine { expect rows_beside(tab, ".who") == line }
+      tab.press("escape")
+    }
+  }
+}
+
 test "a touched song has its ancestors beneath it, a tile apart, back to the machine" {
   set_time_limit(120s)
   tab = open_paused()
@@ -56,6 +82,7 @@ test "a touched song has its ancestors beneath it, a tile apart, back to the mac
   expect text_of(tab, ".aside") == "13 retellings, 2 birds and {swaps} swaps away from the machine."
 
   changes = tab.texts(css(".what"))
+  expect changes[changes.size - 2] == "heard on the road · sung 2 times"
   rows = List.filled_by(changes.size, i => ribbon_at(tab, 51, 34 + 3 * i))
   expect rows[0] == song and rows.last() == "OOO.OO.OOO..O.O.OOO"
   expect changes.last() == "the jackhammer"

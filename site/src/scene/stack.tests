@@ -37,9 +37,9 @@ test "each beat of a stack lies on exactly one tile of the wall" {
 }
 
 // The rows down the middle of the wall that have a song on them, with a cell more on each side.
-fn rows_shown(shown: Stack) -> List<List<Tone?>> {
+fn rows_shown(shown: Stack, sounding: Int? = none) -> List<List<Tone?>> {
   var tints = Air()
-  shown.lay(edit tints, opening_seconds, none)
+  shown.lay(edit tints, opening_seconds, sounding)
   margin = if shown.beats == 19 { 50 } else { 54 }
   rows = List.filled_by(grid.rows, row => {
     List.filled_by(
@@ -81,4 +81,14 @@ test "a jackhammer's ancestors are still all drawn after two centuries" {
     else panic("he didn't sing it")
   expect line_of(told, sung.id).size > 4 * 22
   expect_every_page_drawn(told, sung)
+}
+
+test "while an ancestor is played aloud, its row is the only bright one" {
+  told = told_through(9)
+  sung = ribbon.ribbons_for(told, Timetable(told, 9))[1]
+  line = line_of(told, sung.id)
+  expect line.size > 5
+  for rung, tiles in line {
+    expect rows_shown(Stack(told, sung, 0), sounding: rung) == [between_rests(tiles)]
+  }
 }
