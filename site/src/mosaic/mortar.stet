@@ -37,7 +37,6 @@ pub fn Mortar.set(edit self, shape: Shape) -> Bool {
   var stone = Stone {}
   for row in from.y.to_int_clamped(0, pixels_high)..to.y.to_int_clamped(0, pixels_high) {
     invariant every laid in @stones { is_marked(laid, @room) and are_apart(stone, laid) }
-    invariant is_marked(stone, @room) and has_no_repeats(stone.pixels)
 
     y = (F32(row) + 0.5) / pixels_per_unit
     for column in from.x.to_int_clamped(0, pixels_wide)..to.x.to_int_clamped(0, pixels_wide) {

@@ -112,7 +112,7 @@ pub fn Chronicle.retell(edit self, day: Int, retelling: Retelling) {
   @tellings.push(Telling { day, song, retelling })
 }
 
-pub spec fn may_retell(tellings: [Telling], day: Int, retelling: Retelling) -> Bool {
+spec fn may_retell(tellings: [Telling], day: Int, retelling: Retelling) -> Bool {
   Retelling { bird, parent, loan } = retelling
   ends_by(tellings, day)
     and birds.is_in_gully(bird, day)
@@ -177,7 +177,7 @@ pub fn Chronicle.rang_out(self, day: Int, sound: Sound) -> Int? {
   none
 }
 
-pub spec fn is_ringing(telling: Telling, day: Int, sound: Sound) -> Bool {
+spec fn is_ringing(telling: Telling, day: Int, sound: Sound) -> Bool {
   telling.day == day and telling.song.sound == sound and telling.retelling is none
 }
 

@@ -33,16 +33,11 @@ pub fn trace_back(chronicle: Chronicle, id: Int) -> List<Version> {
   var versions = List<Version>(), version = Version { first: id, last: id }
   while tellings[version.first].retelling is some(retelling) {
     invariant is_version_of(told, version, told[id].song)
-    invariant every newer in versions { is_version_of(told, newer, told[id].song) }
     invariant if versions.last() is some(newer) { was_copied_from(told, newer, version) }
     invariant is_run(told, version)
-    invariant every newer in versions { is_run(told, newer) }
     invariant versions.sum(newer => newer.times) >= 0
     invariant ancestor(told, id, versions.sum(newer => newer.times) + version.times - 1)
       == version.first
-    invariant if versions.last() is some(newer) {
-      not are_alike(told[newer.first], told[version.last])
-    }
 
     parent = tellings[retelling.parent]
     if parent.song == tellings[version.first].song and parent.retelling?.bird == retelling.bird {

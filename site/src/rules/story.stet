@@ -4,7 +4,7 @@
 import random { Rng }
 import ./birds
 import ./calendar { Season }
-import ./chronicle { Chronicle, Loan, Refusal, Retelling, Telling, ends_by, is_ringing, may_borrow }
+import ./chronicle { Chronicle, Loan, Refusal, Retelling, Telling, ends_by, may_borrow }
 import ./song { Song, Sound, source_of }
 
 const rain_chance = 0.35
@@ -64,8 +64,6 @@ fn tell_dawn(edit chronicle: Chronicle, day: Int, edit rng: Rng) {
 
   sounds = repertoire(calendar.season(day))
   for at, sound in sounds {
-    invariant ends_by(chronicle.tellings, day)
-    invariant (old chronicle.tellings).is_prefix_of(chronicle.tellings)
     invariant every sung in sounds[..at] { was_kept_up(chronicle.tellings, sung, day) }
 
     rehearse(edit chronicle, day, birds.elder(day), sound, edit rng)
@@ -75,10 +73,6 @@ fn tell_dawn(edit chronicle: Chronicle, day: Int, edit rng: Rng) {
   youngster = birds.youngster(day) else return
   if day == birds.arrival_day(youngster) { return }
   for sound in sounds[..min(2, sounds.size - 1)] {
-    invariant ends_by(chronicle.tellings, day)
-    invariant (old chronicle.tellings).is_prefix_of(chronicle.tellings)
-    invariant every sung in sounds { was_kept_up(chronicle.tellings, sung, day) }
-
     rehearse(edit chronicle, day, youngster, sound, edit rng)
   }
 }
