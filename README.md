@@ -26,18 +26,26 @@ These are proved of every song that's recorded, whatever the seed and however lo
 - **The original rhythm always survives.** Every song has its rests just where the machine had them.
 - **A song keeps at least one of its machine's tiles.**
 - **Machines sound only in the first autumn.**
-- **A song's ancestors lead back to its machine.** Each was copied from the next, and is within one tile of it. Laying them out on the wall is only tested.
+- **Nothing honest is refused.** The chronicle accepts every copy and every swap that keeps these rules, and the story never offers it one that doesn't. What has been told is never rewritten.
 
-**Tiles stay put.** The wall is laid once, and its type gives no way to edit it. It's proved that recoloring changes the picture only inside tiles that were given a new color. That nothing else draws on the canvas isn't proved, but `canvas.stet` is the only file that touches it. The bird's tail, the truck, the mist and the moon are all recolorings, and you can see the outline of an absent bird in the grout. Words and buttons are ordinary HTML.
+**A stack skips no ancestor.** It's proved that its rows run from the touched song back to the machine. Each row is one bird's unbroken run of the same tiles, rightly counted, and was copied from the next with at most one tile changed. Every row is on the page or counted in a fold, and is placed straight beneath the last. The proof stops at those places: coloring the tiles there, and that turning the pages reaches every row, are only tested.
 
-The story's choices of what to sing are checked against the rules on every call. That they always pass is only tested, and so are these:
+**Tiles stay put.** The wall is laid once, and its type gives no way to edit it. The bird's tail, the truck, the mist and the moon are all recolorings, and you can see the outline of an absent bird in the grout. Words and buttons are ordinary HTML.
+
+It's proved that no two tiles overlap, and that recoloring changes the picture only inside tiles that were given a new color. If it's told truly what was showing, it leaves every tile in its color, pixel for pixel as on a fresh wall. The compiler lets no file but `canvas.stet` draw. That this file keeps track of what's showing, and draws nothing else, is only tested, on a lattice of some 4,000 pixels.
+
+The proofs are about calls that return, so they don't show that the page never panics. Indexes and sums that aren't proved safe are checked as it runs.
+
+These are only tested:
 
 - By year 30 the jackhammer has exactly one orange square, and at least ten green ones.
 - The bird on the mound sings at every dawn that's shown, and most in winter. A young bird copies him.
-- No song is seen to start before the ones that it copies have finished.
-- Every pixel belongs to exactly one tile, and each beat of a song comes to rest on exactly one.
-- The canvas shows the recorded songs. Page tests read ribbons and stacks back from its pixels.
-- The labels, the counts and the controls do what they say.
+- No song is seen to start before the ones that it copies have finished, and a bird's song sets out from his beak.
+- Every pixel belongs to a tile, and each beat of a song comes to rest on exactly one.
+- The wall shows the recorded songs, tile for tile. Stacks are compared with a plain model for many seeds. For one seed, page tests read ribbons and short, long and folded stacks back from the canvas.
+- Any two kinds of tile differ in color and in sound. The creek's tiles ripple while the story plays, and a song's other tiles hold still.
+- Mist, moonlight, rain, moss, the crew and the shaking tail all show in the picture.
+- Touching a song opens its own ancestors. The labels, the counts and the controls do what they say.
 - Each tile sounds on its own beat, and rests are silent. Nobody has judged the sound by ear.
 
 ## What the brief left open
