@@ -104,6 +104,24 @@ test "it fits a phone, and slides a touched song's ancestors into view" {
   expect labels.size > 10 and labels.all(box => box.x >= 0.0 and box.x + box.width <= 390.0)
 }
 
+test "on a phone that's held sideways, a touched song stays on the screen" {
+  set_time_limit(120s)
+  tab = open_paused(width: 844, height: 390)
+  tab.tap("The jackhammer itself")
+  wait(1s)
+  expect tab.bounding_box(css(".who")).y >= 0.0
+}
+
+test "a touched song stays on the screen when the phone is turned upright" {
+  set_time_limit(120s)
+  tab = open_paused(width: 844, height: 390)
+  tab.tap("The jackhammer itself")
+  wait(1s)
+  tab.resize(390, 844)
+  wait(1s)
+  expect tab.bounding_box(css(".what")).x <= 390.0
+}
+
 test "it plays by itself, and a touched song unrolls down to the machine" {
   set_time_limit(120s)
   tab = open_tab("/")
