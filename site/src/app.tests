@@ -1,6 +1,8 @@
+import random { Rng }
 import shading { vec2 }
-import test_tabs { TestColor, css, open_tab, wait }
+import test_tabs { BrowserTab, TestColor, css, open_tab, wait }
 import ./helpers { colors_at, colors_from, open_paused, ribbon_at, skip_to, text_of }
+import ./scene/fixtures { noon_of }
 
 with test_tabs
 
@@ -140,4 +142,41 @@ test "it plays by itself, and a touched song unrolls down to the machine" {
 test "nothing breaks under random pressing" {
   set_time_limit(240s)
   open_paused().run_random_steps(30)
+}
+
+fn any_window(edit rng: Rng) -> (Int, Int) { (rng.between(320, 950), rng.between(280, 700)) }
+
+// The touched song is in the window, and so is each ancestor that there's room for beneath it.
+fn expect_stack_in_window(tab: BrowserTab, width: Int, height: Int) {
+  (lefts, rights) = (tab.bounding_boxes(css(".who")), tab.bounding_boxes(css(".what")))
+  margins = 60.0
+  for row, left in lefts {
+    if left.y - lefts[0].y > F64(height) - margins { break }
+
+    // A row's tiles lie between its two labels.
+    expect left.x + left.width >= 0.0 and rights[row].x <= F64(width)
+    for label in [left, rights[row]] { expect 0.0 <= label.y <= F64(height) - label.height }
+  }
+}
+
+test "any song's ancestors come into any window, and stay in it when it changes shape" {
+  set_time_limit(240s)
+  tab = open_paused()
+  var rng = random.new(1)
+  for _ in 0..16 {
+    day = rng.between(0, 33)
+    sung = rng.choice(noon_of(day).ribbons) else panic("the day is silent")
+    (width, height) = any_window(edit rng)
+    tab.resize(width, height)
+    skip_to(tab, day)
+    tab.tap(css("#song-{sung.id}"))
+    wait(1s)
+    expect_stack_in_window(tab, width, height)
+
+    (new_width, new_height) = any_window(edit rng)
+    tab.resize(new_width, new_height)
+    wait(1s)
+    expect_stack_in_window(tab, new_width, new_height)
+    tab.press("escape")
+  }
 }
