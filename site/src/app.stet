@@ -22,10 +22,26 @@ live point_of_interest = if player.touched is not none {
   0.39
 }
 
-task slide_wall {
-  restart on @point_of_interest
+// The height isn't watched, since a phone's changes whenever scrolling hides its address bar.
+var window_width = Window.size().0
+
+task watch_width {
+  loop {
+    await Window.wait_for(["resize"])
+    @window_width = Window.size().0
+  }
+}
+
+task bring_into_view {
+  restart on @point_of_interest, @window_width, player.ancestors
 
   await next_draw()
+
+  // Opening a stack puts the focus in the footer, which scrolls a short window past the song.
+  if player.ancestors is not none {
+    document.element(".ancestors .who").scroll_into_view(block: :nearest)
+  }
+
   frame = document.element("div.frame")
   frame.scroll_left = F64(frame.scroll_width) * @point_of_interest - F64(frame.client_width) / 2.0
 }

@@ -23,7 +23,7 @@
 .ancestors li { margin: 0; }
 .who, .what, .fold { position: absolute; }
 .who, .what { pointer-events: none; }
-.who { translate: -100% -50%; }
+.who { translate: -100% -50%; scroll-margin-block: 1.5rem; }
 .what { translate: 0 -50%; color: var(--lichen); }
 .what small { font-size: inherit; color: inherit; opacity: 0.75; }
 li:last-child span { color: var(--orange); }
