@@ -1,4 +1,5 @@
 import ../rules/story { Story }
+import ./fixtures { told_through }
 
 fn pose_at(perch: Perch, day: Int, seconds: F32) -> Pose {
   var story = Story(1)
@@ -18,4 +19,13 @@ test "he only listens on the first day" {
 
 test "the log is empty until a young bird comes, and again once he has the mound" {
   expect [3, 4, 7, 8].map(day => pose_at(:log, day, 3).presence) == [0, 1, 1, 0]
+}
+
+test "Lichen is there for the rain that he borrows from, on his first day on the mound" {
+  told = told_through(26)
+  rain = told.rang_out(26, :rain) else panic("it didn't rain")
+  expect told.tellings.any(sung => sung.retelling?.loan?.from == rain)
+  today = Timetable(told, 26)
+  expect today.sounding(told, 0).has(told.tellings[rain])
+  expect Pose(:mound, told, today, 0).presence == 1
 }
