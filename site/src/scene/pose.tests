@@ -1,4 +1,6 @@
+import ../rules/chronicle { Retelling, Telling }
 import ../rules/story { Story }
+import ../rules/timetable { beats_a_second }
 import ./fixtures { told_through }
 
 fn pose_at(perch: Perch, day: Int, seconds: F32) -> Pose {
@@ -28,4 +30,23 @@ test "Lichen is there for the rain that he borrows from, on his first day on the
   today = Timetable(told, 26)
   expect today.sounding(told, 0).has(told.tellings[rain])
   expect Pose(:mound, told, today, 0).presence == 1
+}
+
+// The whole bird is on one perch or the other, at each beat of a telling.
+fn is_seen_throughout(told: Chronicle, bird: Int, id: Int) -> Bool {
+  Telling { day, song, .. } = told.tellings[id]
+  timetable = Timetable(told, day)
+  cue = timetable.cues.first_where(cue => cue.id == id) else panic("it never sounded")
+  perch = Perch.all.first_where(perch => bird_on(perch, day) == bird) else return false
+  beats = List.filled_by(song.tiles.size, beat => cue.start + F32(beat) / beats_a_second)
+  beats.all(seconds => Pose(perch, told, timetable, seconds).presence == 1)
+}
+
+test "a bird is on the wall for all that he sings, copies or borrows from" (seed: u32) {
+  told = told_through(40, seed: seed)
+  for id, telling in told.tellings {
+    Retelling { bird, parent, loan } = telling.retelling else continue
+    expect is_seen_throughout(told, bird, id) and is_seen_throughout(told, bird, parent)
+    if loan is some(lent) { expect is_seen_throughout(told, bird, lent.from) }
+  }
 }
