@@ -5,6 +5,10 @@ import ../rules/chronicle { Chronicle }
 import ../rules/timetable { Timetable }
 import ./lyrebird { Perch }
 
+// Birds come and go around this hour of the night, so a newcomer is there for the first sound of
+// his first day.
+const changeover: F32 = 0.93
+
 // The numbers go from 0 to 1. The tail trails at 0, stands up at a half, and is forward at 1.
 pub data Pose {
   presence: F32 = 0,
@@ -23,11 +27,9 @@ fn bird_on(perch: Perch, day: Int) -> Int? {
 
 pub fn Pose.new(perch: Perch, chronicle: Chronicle, timetable: Timetable, seconds: F32) -> Pose {
   (day, hour) = (timetable.day, timetable.hour(seconds))
-  bird = bird_on(perch, day) else return Pose {}
-
-  // Birds come and go in the dark.
-  arrived = if bird_on(perch, day - 1) == bird { 1 } else { smoothstep(0, 0.8, seconds) }
-  staying = if bird_on(perch, day + 1) == bird { 1 } else { smoothstep(1, 0.88, hour) }
+  birds_day = if hour < changeover { day } else { day + 1 }
+  bird = bird_on(perch, birds_day) else return Pose {}
+  is_staying = bird_on(perch, day) == bird_on(perch, day + 1)
   awake = smoothstep(0, 0.04, hour) * smoothstep(0.84, 0.72, hour)
 
   songs = timetable.cues.filter(cue => chronicle.tellings[cue.id].retelling?.bird == bird)
@@ -38,8 +40,8 @@ pub fn Pose.new(perch: Perch, chronicle: Chronicle, timetable: Timetable, second
   }
 
   Pose {
-    presence: arrived * staying,
-    tail_growth: min(0.7 + 0.1 * F32(day - birds.arrival_day(bird)), 1),
+    presence: if is_staying { 1 } else { smoothstep(0, 1 - changeover, (hour - changeover).abs()) },
+    tail_growth: min(0.7 + 0.1 * F32(birds_day - birds.arrival_day(bird)), 1),
     tail_lift: (awake + display) / 2,
     shaking: display,
     is_singing: timetable.sounding(chronicle, seconds).any(told => told.retelling?.bird == bird),

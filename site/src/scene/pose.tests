@@ -23,6 +23,17 @@ test "the log is empty until a young bird comes, and again once he has the mound
   expect [3, 4, 7, 8].map(day => pose_at(:log, day, 3).presence) == [0, 1, 1, 0]
 }
 
+test "the old bird fades away in the night, before the next one takes the mound" {
+  // Day 7 has its noon at 12 seconds, and ends at 20.
+  levels = [F32(17), 18.3, 18.9, 19.4, 20].map(at => pose_at(:mound, 7, at).presence)
+  expect levels.map(level => (level * 2).round() / 2) == [1, 0.5, 0, 0.5, 1]
+}
+
+test "each day's birds begin just as the last day left them" {
+  (perch, day) = (each(Perch.all), each(0..15))
+  expect pose_at(perch, day, Timetable(told_through(day), day).length) == pose_at(perch, day + 1, 0)
+}
+
 test "Lichen is there for the rain that he borrows from, on his first day on the mound" {
   told = told_through(26)
   rain = told.rang_out(26, :rain) else panic("it didn't rain")
