@@ -94,6 +94,17 @@ test "going back shows the same story, and the words follow the birds" {
   expect ribbon_at(tab, 51, 34) == song
 }
 
+test "a seed tells the same story whatever else is in the address" {
+  set_time_limit(120s)
+  tab = open_paused()
+  addresses: List<Text> = ["/?seed=7", "/?from=mail&seed=7", "/?seed=7&from=mail", "/?seed=7#top"]
+  for address in addresses {
+    tab.visit(address)
+    skip_to(tab, 13)
+    expect ribbon_at(tab, 51, 34) == "OOO.bO.ggO..g.g.gOg"
+  }
+}
+
 test "it fits a phone, and slides a touched song's ancestors into view" {
   set_time_limit(120s)
   tab = open_paused(width: 360, height: 740)
