@@ -1,4 +1,5 @@
 // The page's state: which story is being told, and how far it has got.
+import router
 import ./audio/speaker { Speaker }
 import ./rules/story { Story }
 import ./rules/timetable { Timetable }
@@ -47,8 +48,8 @@ pub live ancestors = @touched.map(sung => Stack(@tale.chronicle, sung, @stack_pa
 
 fn wants_less_motion() -> Bool { Window.matches_media("(prefers-reduced-motion: reduce)") }
 
-// An address that ends in "?seed=7" always tells the same story.
-fn chosen_seed() -> Int? { Window.address().cut_text("?seed=").1?.to_int() }
+// An address with "?seed=7" always tells the same story.
+fn chosen_seed() -> Int? { router.query("seed")?.to_int() }
 
 task pass_time {
   run while @is_playing and @touched is none
