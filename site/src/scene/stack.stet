@@ -48,6 +48,7 @@ pub fn Stack.new(chronicle: Chronicle, touched: Ribbon, page: Int) -> Stack {
 
   claim every rung in result.rungs {
     min(top_row, touched.lane.row) <= rung.cell.row <= bottom_row
+      and 0 <= rung.cell.column <= grid.columns - touched.telling.song.tiles.size
   }
 
   entries = folded(lineage.trace_back(chronicle, touched.id), page)
