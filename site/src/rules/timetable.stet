@@ -20,6 +20,9 @@ pub data Cue { key id: Int, start: F32 }
 pub data Timetable { day: Int, cues: List<Cue>, noon: F32, length: F32 }
 
 pub fn Timetable.new(chronicle: Chronicle, day: Int) -> Timetable {
+  // Each of the day's tellings gets one cue, and nothing else does.
+  claim result.day == day and result.cues.map(cue => cue.id) == chronicle.ids_on(day)
+
   var cues = List<Cue>(), next = first_light
   for id in chronicle.ids_on(day) {
     telling = chronicle.tellings[id]

@@ -34,6 +34,10 @@ fn lanes(perch: Perch) -> List<Cell> {
 }
 
 pub fn ribbons_for(chronicle: Chronicle, timetable: Timetable) -> List<Ribbon> {
+  // Anyone can make up a Telling. These are the chronicle's own, so they've kept its rules.
+  claim result.map(ribbon => ribbon.id) == timetable.cues.map(cue => cue.id)
+  claim every ribbon in result { chronicle.tellings.get(ribbon.id) == ribbon.telling }
+
   var ribbons = List<Ribbon>()
   for cue in timetable.cues {
     telling = chronicle.tellings[cue.id]
