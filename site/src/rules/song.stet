@@ -21,7 +21,8 @@ table tone_for(letter: u8) -> Tone {
   's'  => :spray
   'd'  => :drop
   'z'  => :drizzle
-  else => :rest
+  '.'  => :rest
+  else => panic("a score has an unknown letter")
 }
 
 pub table source_of(tone: Tone) -> Sound? {

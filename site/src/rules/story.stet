@@ -125,25 +125,23 @@ fn faithful_run(chronicle: Chronicle, id: Int) -> Int {
   if retelling.loan is none { 1 + faithful_run(chronicle, retelling.parent) } else { 0 }
 }
 
-fn borrow(chronicle: Chronicle, day: Int, song: Song, edit rng: Rng) -> Loan? {
-  claim if result is some(loan) {
-    every bird: Int {
-      if birds.is_in_gully(bird, day) { may_borrow(chronicle.tellings, bird, song, loan) }
-    }
+fn borrow(chronicle: Chronicle, day: Int, song: Song, edit rng: Rng) -> Loan {
+  claim every bird: Int {
+    if birds.is_in_gully(bird, day) { may_borrow(chronicle.tellings, bird, song, result) }
   }
 
   // He never swaps a tile for one just like it.
-  claim if result is some(loan) {
-    chronicle.tellings.get(loan.from)?.song.tiles.get(loan.from_beat) != song.tiles.get(loan.beat)
-  }
+  claim chronicle.tellings.get(result.from)?.song.tiles.get(result.from_beat)
+    != song.tiles.get(result.beat)
 
   wants_rain = song.sound != :jackhammer or song.count_from(:rain) < most_rain_in_jackhammer
   rain = if wants_rain { chronicle.rang_out(day, :rain) } else { none }
-  from = rain else try chronicle.rang_out(day, :creek)
-  beat = try rng.choice(loosest_beats(song))
+  from = rain else chronicle.rang_out(day, :creek) else panic("the creek is silent")
+  beat = rng.choice(loosest_beats(song)) else panic("the song has no tile to spare")
   offered = chronicle.tellings[from].song.tiles
-  tone = try rng.choice(offered.filter(tone => tone != :rest and tone != song.tiles[beat]))
-  Loan { beat, from, from_beat: try offered.find(tone) }
+  tone = rng.choice(offered.filter(tone => tone != :rest and tone != song.tiles[beat]))
+    else panic("the lender has only one tone")
+  Loan { beat, from, from_beat: offered.find(tone) else panic("the tone wasn't offered") }
 }
 
 // The machine's own tiles wear away first.
