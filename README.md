@@ -4,13 +4,20 @@ A mosaic of a fern gully, in which sounds are ribbons of tile. A road crew works
 
 It's written in Stet, whose pages are experimental. It has only been tried in Chromium.
 
+## Questions for the owner
+
+- **Should a song ripple in its stack?** Its green tiles hold still there, because the story waits. They could go on rippling, but rows would be harder to compare.
+- **Should tiles in flight take a touch?** A song is touched where it comes to rest, from the moment it begins. Its tiles take about a second to get there, and touching one on its way doesn't open it.
+- **Should Hurry speed up the sound, or silence it?** Songs keep their own tempo, so they overlap, and a copy can be heard to start before its source has ended.
+- **Should labels be shorter on a small phone?** At 360 pixels wide, a stack's longest labels lose a few letters until the wall is slid.
+
 ## Using it
 
 - **Watch.** Thirty years take about ten minutes, and the story goes on after that. **Hurry** is four times as fast, and the slider skips forward or back.
 - **Touch any song** to see its ancestors stacked beneath it, with who sang each and what changed. The story waits until you touch the wall again or press Escape. Tab and Enter reach the songs too.
 - **Sound** lets you hear the ribbons. In a stack, **Hear it change** plays the ancestors that are showing, from the machine up.
 
-Each visit tells a different story, unless the address ends in a seed, such as `?seed=7`. On a phone the wall slides sideways. If your device asks for less motion, the page opens paused.
+Each visit tells a different story, unless the address has a seed, such as `?seed=7`. On a phone the wall slides sideways. If your device asks for less motion, the page opens paused.
 
     stet run --watch    # serves the page, and needs Node 22.15 or later
     stet test           # needs Chromium
@@ -21,18 +28,20 @@ Each visit tells a different story, unless the address ends in a seed, such as `
 
 These are proved of every song that's recorded, whatever the seed and however long the story runs.
 
-- **A bird sings only what he has heard.** His song copies an earlier one from a day when he was in the gully. A swapped tile comes from a sounding of the creek or the rain that he was there for. So only the first bird ever copies a machine itself, and no song takes a tile from another machine.
+- **A bird sings only what he has heard.** His song copies an earlier one from a day when he was in the gully. A swapped tile comes from the creek or the rain on such a day. So only the first bird ever copies a machine itself, and no song takes a tile from another machine.
 - **Each retelling changes at most one tile.**
 - **The original rhythm always survives.** Every song has its rests just where the machine had them.
 - **A song keeps at least one of its machine's tiles.**
 - **Machines sound only in the first autumn.**
-- **Nothing honest is refused.** The chronicle accepts every copy and every swap that keeps these rules, and the story never offers it one that doesn't. What has been told is never rewritten.
+- **Nothing honest is refused.** The chronicle accepts every copy and every swap that keeps these rules and comes in order, and the story never offers it one that doesn't. What has been told is never rewritten.
+
+It's also proved that a day's ribbons hold just the songs that were recorded on that day. Coloring the wall from them is only tested.
 
 **A stack skips no ancestor.** It's proved that its rows run from the touched song back to the machine. Each row is one bird's unbroken run of the same tiles, rightly counted, and was copied from the next with at most one tile changed. Every row is on the page or counted in a fold, and is placed straight beneath the last. The proof stops at those places: coloring the tiles there, and that turning the pages reaches every row, are only tested.
 
 **Tiles stay put.** The wall is laid once, and its type gives no way to edit it. The bird's tail, the truck, the mist and the moon are all recolorings, and you can see the outline of an absent bird in the grout. Words and buttons are ordinary HTML.
 
-It's proved that no two tiles overlap, and that recoloring changes the picture only inside tiles that were given a new color. If it's told truly what was showing, it leaves every tile in its color, pixel for pixel as on a fresh wall. The compiler lets no file but `canvas.stet` draw. That this file keeps track of what's showing, and draws nothing else, is only tested, on a lattice of some 4,000 pixels.
+It's proved that no two tiles overlap, and that recoloring changes the picture only inside tiles that were given a new color. If it's told truly what was showing, it leaves every tile in its color, pixel for pixel as on a fresh wall. The compiler lets no file but `canvas.stet` draw on a canvas. That this file keeps track of what's showing, and draws nothing else, is only tested, on a lattice of some 4,000 pixels, which a mark the size of a tile can slip through. Nothing checks that the markup and the style sheets don't cover, blur or move the canvas.
 
 The proofs are about calls that return, so they don't show that the page never panics. Indexes and sums that aren't proved safe are checked as it runs.
 
@@ -40,19 +49,21 @@ These are only tested:
 
 - By year 30 the jackhammer has exactly one orange square, and at least ten green ones.
 - The bird on the mound sings at every dawn that's shown, and most in winter. A young bird copies him.
+- A bird is wholly on the wall at every beat that he sings, copies or borrows from.
 - No song is seen to start before the ones that it copies have finished, and a bird's song sets out from his beak.
 - Every pixel belongs to a tile, and each beat of a song comes to rest on exactly one.
 - The wall shows the recorded songs, tile for tile. Stacks are compared with a plain model for many seeds. For one seed, page tests read ribbons and short, long and folded stacks back from the canvas.
 - Any two kinds of tile differ in color and in sound. The creek's tiles ripple while the story plays, and a song's other tiles hold still.
 - Mist, moonlight, rain, moss, the crew and the shaking tail all show in the picture.
 - Touching a song opens its own ancestors. The labels, the counts and the controls do what they say.
+- In a small window, a touched song comes into view with as many ancestors as fit, and stays there when a phone is turned.
 - Each tile sounds on its own beat, and rests are silent. Nobody has judged the sound by ear.
 
 ## What the brief left open
 
 - The page shows five days of the first year. After that it shows one day a year, each a season later than the last.
 - The crew has a chainsaw too, in crimson.
-- A young bird spends four years on the log, and then six on the mound. Being in the gully on a day counts as hearing all of that day's sounds.
+- A young bird spends four years on the log, and then six on the mound. Being in the gully on a day counts as hearing all of that day's sounds, so birds come and go in the night, when nothing sounds.
 - In a stack, one bird's unchanged retellings share a row, which says how many there were if the screen has room. A line of more than 26 rows is folded into pages, each of which ends at the machine.
 
 ## The code

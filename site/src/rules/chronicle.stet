@@ -20,7 +20,7 @@ pub type Chronicle { pub readonly tellings: List<Telling> }
   claim every later in 0..@tellings.size {
     every earlier in 0..later { @tellings[earlier].day <= @tellings[later].day }
   }
-  // A swap that's recorded was really made.
+  // A tile that's recorded as borrowed is really in the song.
   claim every telling in @tellings {
     if telling.retelling?.loan is some(loan) { has_borrowed(@tellings, telling.song, loan) }
   }
