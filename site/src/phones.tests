@@ -1,0 +1,55 @@
+// What a small window shows, without the visitor's sliding or scrolling.
+import shading { Vec2 }
+import test_tabs { BoundingBox, BrowserTab, css, wait }
+import ./helpers { open_paused, skip_to }
+import ./mosaic/grid { Cell }
+import ./mosaic/shape { Shape }
+import ./mosaic/wall
+import ./scene/fixtures { noon_of, told_through }
+import ./scene/stack { Stack }
+
+with test_tabs
+
+fn is_in_window(box: BoundingBox, width: Int, height: Int) -> Bool {
+  0.0 <= box.x <= F64(width) - box.width and 0.0 <= box.y <= F64(height) - box.height
+}
+
+// Where these tiles of the wall are in the window.
+fn boxes_of(tab: BrowserTab, tiles: [Shape]) -> List<BoundingBox> {
+  canvas = tab.bounding_box(css("canvas"))
+  scale = F32(canvas.width) / wall.width
+  tiles.map(tile => {
+    (at, size) = (tile.top_left() * scale, (tile.bottom_right() - tile.top_left()) * scale)
+    (x, y) = (canvas.x + F64(at.x), canvas.y + F64(at.y))
+    BoundingBox { x, y, width: F64(size.x), height: F64(size.y) }
+  })
+}
+
+fn tiles_from(first: Cell, count: Int) -> List<Shape> {
+  List.filled_by(count, beat => first.moved(beat, 0).shapes(1)[0])
+}
+
+fn expect_whole_labels(tab: BrowserTab, shown: Stack, width: Int, height: Int) {
+  tiles = boxes_of(tab, shown.rungs.flat_map(rung => tiles_from(rung.cell, shown.beats)))
+  for side in [css(".who"), css(".what")] {
+    labels = tab.bounding_boxes(side)
+    expect labels.filter(label => not is_in_window(label, width, height)) == []
+    expect labels.filter(label => tiles.any(tile => tile.overlaps(label))) == []
+
+    // A line of 10-pixel type is 12 high, and its letters need 10 to keep clear of the next.
+    expect labels.all(label => label.height > 11.9)
+    for row in 1..labels.size { expect labels[row].y - labels[row - 1].y >= 10.0 }
+  }
+}
+
+test "at 360 pixels wide, every label of the jackhammer's last stack is whole" {
+  set_time_limit(120s)
+  tab = open_paused(width: 360, height: 740)
+  skip_to(tab, 33)
+  tab.tap("The jackhammer, as Banksia sings it")
+  wait(1s)
+  sung = noon_of(33).ribbons.first_where(sung => sung.telling.song.sound == :jackhammer)
+    else panic("he didn't sing it")
+  expect tab.count(css(".who")) == 21 and tab.count(css(".what")) == 21
+  expect_whole_labels(tab, Stack(told_through(33), sung, 0), 360, 740)
+}
