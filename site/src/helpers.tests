@@ -7,12 +7,12 @@ import ./rules/song { Tone }
 import ./scene/fixtures { tone_shown_by, usual_seed }
 
 // The page opens paused for someone who asks for less motion, which saves a test many frames.
-pub fn open_paused(width: Int = 1280, height: Int = 800) -> BrowserTab {
+pub fn open_paused(width: Int = 1280, height: Int = 800, seed: Int = usual_seed) -> BrowserTab {
   tab = open_blank_tab()
   tab.resize(width, height)
   tab.set_reduced_motion(true)
   tab.set_frame_rate(2)
-  tab.visit("/?seed={usual_seed}")
+  tab.visit("/?seed={seed}")
   tab
 }
 

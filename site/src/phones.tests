@@ -1,11 +1,13 @@
 // What a small window shows, without the visitor's sliding or scrolling.
-import shading { Vec2 }
+import random { Rng }
 import test_tabs { BoundingBox, BrowserTab, css, wait }
 import ./helpers { open_paused, skip_to }
 import ./mosaic/grid { Cell }
 import ./mosaic/shape { Shape }
 import ./mosaic/wall
+import ./rules/timetable { Timetable }
 import ./scene/fixtures { noon_of, told_through }
+import ./scene/ribbon
 import ./scene/stack { Stack }
 
 with test_tabs
@@ -52,4 +54,27 @@ test "at 360 pixels wide, every label of the jackhammer's last stack is whole" {
     else panic("he didn't sing it")
   expect tab.count(css(".who")) == 21 and tab.count(css(".what")) == 21
   expect_whole_labels(tab, Stack(told_through(33), sung, 0), 360, 740)
+}
+
+// The narrowest is the hardest, so half of them are.
+fn any_upright_window(edit rng: Rng) -> (Int, Int) {
+  (if rng.chance(0.5) { 360 } else { rng.between(361, 740) }, rng.between(640, 950))
+}
+
+test "through year thirty, any song's labels are whole in any upright window" {
+  set_time_limit(240s)
+  seed = each(1, 2, 3)
+  tab = open_paused(seed: seed)
+  told = told_through(33, seed: seed)
+  var rng = random.new(seed)
+  for day in [rng.between(0, 10), rng.between(11, 21), rng.between(22, 32), 33] {
+    sung = rng.choice(ribbon.ribbons_for(told, Timetable(told, day))) else panic("it's silent")
+    (width, height) = any_upright_window(edit rng)
+    tab.resize(width, height)
+    skip_to(tab, day)
+    tab.tap(css("#song-{sung.id}"))
+    wait(1s)
+    expect_whole_labels(tab, Stack(told, sung, 0), width, height)
+    tab.press("escape")
+  }
 }
