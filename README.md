@@ -9,7 +9,6 @@ It's written in Stet, whose pages are experimental. It has only been tried in Ch
 - **Should a song ripple in its stack?** Its green tiles hold still there, because the story waits. They could go on rippling, but rows would be harder to compare.
 - **Should tiles in flight take a touch?** A song is touched where it comes to rest, from the moment it begins. Its tiles take about a second to get there, and touching one on its way doesn't open it.
 - **Should Hurry speed up the sound, or silence it?** Songs keep their own tempo, so they overlap, and a copy can be heard to start before its source has ended.
-- **Should labels be shorter on a small phone?** At 360 pixels wide, a stack's longest labels lose a few letters until the wall is slid.
 
 ## Using it
 
@@ -57,6 +56,7 @@ These are only tested:
 - Mist, moonlight, rain, moss, the crew and the shaking tail all show in the picture.
 - Touching a song opens its own ancestors. The labels, the counts and the controls do what they say.
 - In a small window, a touched song comes into view with as many ancestors as fit, and stays there when a phone is turned.
+- From 360 pixels wide, a stack's labels are whole through year 30, in type of at least 10 pixels, and clear of its tiles.
 - Each tile sounds on its own beat, and rests are silent. Nobody has judged the sound by ear.
 
 ## What the brief left open
@@ -65,6 +65,7 @@ These are only tested:
 - The crew has a chainsaw too, in crimson.
 - A young bird spends four years on the log, and then six on the mound. Being in the gully on a day counts as hearing all of that day's sounds, so birds come and go in the night, when nothing sounds.
 - In a stack, one bird's unchanged retellings share a row, which says how many there were if the screen has room. A line of more than 26 rows is folded into pages, each of which ends at the machine.
+- At 360 pixels wide a label has 117 pixels, and the longest through year 30 takes 108 in a font as wide as Arial. By their widths, all of them fit through year 120. After that, one such as "Sassafras 3, years 124–126" loses a letter or two until the wall is slid.
 
 ## The code
 

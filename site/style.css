@@ -42,7 +42,16 @@ header, footer {
 
 .frame { border-radius: 6px; overflow: auto hidden; box-shadow: 0 0 0 1px var(--edge); }
 .slide-hint { display: none; margin-block: -0.4rem; color: var(--lichen); font-size: 0.7rem; text-align: center; }
-.wall { position: relative; aspect-ratio: 2; min-width: 58rem; container-type: inline-size; }
+
+/* From 360 pixels wide, just over half of the wall is in the frame, which is room for a stack and
+   its labels. On a wall that was any smaller, the labels would run into each other. */
+.wall {
+  position: relative;
+  aspect-ratio: 2;
+  min-width: clamp(712px, 198%, 58rem);
+  container-type: inline-size;
+}
+
 canvas { display: block; width: 100%; height: 100%; }
 
 /* A song's name can hang over the next song, which still has to take a click. */
