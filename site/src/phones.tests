@@ -1,13 +1,15 @@
 // What a small window shows, without the visitor's sliding or scrolling.
 import random { Rng }
-import test_tabs { BoundingBox, BrowserTab, css, wait }
+import test_tabs { BoundingBox, BrowserTab, becomes_true, css, wait }
 import ./helpers { open_paused, skip_to }
 import ./mosaic/grid { Cell }
 import ./mosaic/shape { Shape }
 import ./mosaic/wall
+import ./rules/birds
 import ./rules/timetable { Timetable }
 import ./scene/fixtures { noon_of, told_through }
-import ./scene/ribbon
+import ./scene/lyrebird { Perch }
+import ./scene/ribbon { Ribbon }
 import ./scene/stack { Stack }
 
 with test_tabs
@@ -77,4 +79,72 @@ test "through year thirty, any song's labels are whole in any upright window" {
     expect_whole_labels(tab, Stack(told, sung, 0), width, height)
     tab.press("escape")
   }
+}
+
+fn tiles_of(sung: Ribbon) -> List<Shape> { tiles_from(sung.lane, sung.telling.song.tiles.size) }
+
+// All of him that's above the middle of his neck.
+fn head_on(perch: Perch) -> List<Shape> {
+  perch.bird().map(piece => piece.shape).filter(tile => tile.center().y < perch.y - 70 * perch.size)
+}
+
+fn expect_in_sight(tab: BrowserTab, tiles: [Shape], width: Int, height: Int) {
+  frame = tab.bounding_box(css(".frame"))
+  hidden_tiles = boxes_of(tab, tiles).count(box => {
+    not (is_in_window(box, width, height) and frame.x <= box.x <= frame.x + frame.width - box.width)
+  })
+
+  expect hidden_tiles == 0
+}
+
+fn bird_songs(day: Int) -> List<Ribbon> {
+  noon_of(day).ribbons.filter(sung => sung.telling.retelling is not none)
+}
+
+fn expect_song_and_singer(tab: BrowserTab, sung: Ribbon, width: Int, height: Int) {
+  is_elder = sung.telling.retelling?.bird == birds.elder(sung.telling.day)
+  head = head_on(if is_elder { :mound } else { :log })
+  expect_in_sight(tab, tiles_of(sung) + head, width, height)
+  expect tab.bounding_box(css("#song-{sung.id}")).height >= 24.0
+}
+
+// Plays a day from before dawn, and looks at each bird's song just before and after its last tile
+// lands, which is two and a half seconds after it begins.
+fn watch_morning(tab: BrowserTab, day: Int, width: Int, height: Int) {
+  skip_to(tab, day - 1)
+  tab.click("Play")
+  expect becomes_true(13s, () => tab.value("Years") == "{day}")
+  songs = bird_songs(day)
+  var seconds: F32 = 0, places = Set<Int>()
+  while tab.value("Years") == "{day}" {
+    for sung in songs.filter(sung => 2 <= seconds - sung.start <= 3) {
+      expect_song_and_singer(tab, sung, width, height)
+    }
+
+    places.add(tab.bounding_box(css("canvas")).x.to_int_clamped())
+    wait(500ms)
+    seconds += 0.5
+  }
+
+  // Coming to the first of these places may have been a slide too.
+  expect places.size <= 2 and songs.all(sung => sung.start + 3 < seconds)
+  tab.click("Pause")
+}
+
+test "on a small phone, the opening shows Wattle's head and the jackhammer" {
+  set_time_limit(120s)
+  tab = open_paused(width: 360, height: 740)
+  wait(1s)
+  expect_in_sight(tab, head_on(:mound) + tiles_of(noon_of(0).ribbons[1]), 360, 740)
+}
+
+test "on an upright phone, Wattle is seen to sing in the winter of year 3, and Myrtle to learn" {
+  set_time_limit(120s)
+  (width, height) = each((360, 740), (390, 800))
+  tab = open_paused(width: width, height: height)
+  songs = bird_songs(6)
+  expect songs.filter_map(sung => sung.telling.retelling?.bird) == [0, 0, 0, 0, 0, 0, 1, 1]
+  skip_to(tab, 6)
+  expect_song_and_singer(tab, songs[7], width, height)
+  watch_morning(tab, 6, width, height)
 }
