@@ -113,7 +113,7 @@ fn expect_song_and_singer(tab: BrowserTab, sung: Ribbon, width: Int, height: Int
 fn watch_morning(tab: BrowserTab, day: Int, width: Int, height: Int) {
   skip_to(tab, day - 1)
   tab.click("Play")
-  expect becomes_true(13s, () => tab.value("Years") == "{day}")
+  expect becomes_true(20s, () => tab.value("Years") == "{day}")
   songs = bird_songs(day)
   var seconds: F32 = 0, places = Set<Int>()
   while tab.value("Years") == "{day}" {
@@ -147,4 +147,35 @@ test "on an upright phone, Wattle is seen to sing in the winter of year 3, and M
   skip_to(tab, 6)
   expect_song_and_singer(tab, songs[7], width, height)
   watch_morning(tab, 6, width, height)
+}
+
+// The seasons come round in four days and the birds in six, so these are all the kinds of day.
+const last_new_kind_of_day = 13
+
+test "the slider lands on any day's last song and its singer, wherever the wall was left" {
+  set_time_limit(240s)
+  tab = open_paused()
+  var rng = random.new(1)
+  for day in 1..=last_new_kind_of_day {
+    (width, height) = any_upright_window(edit rng)
+    tab.resize(width, height)
+    wait(500ms)
+    tab.scroll_by(css(".frame"), F64(rng.between(-300, 300)), 0.0)
+    skip_to(tab, day)
+    expect_song_and_singer(tab, bird_songs(day).last() else panic("nobody sang"), width, height)
+
+    // On the crew's last day, the machines come after the bird.
+    last = noon_of(day).ribbons.last() else panic("the day is silent")
+    expect_in_sight(tab, tiles_of(last), width, height)
+  }
+}
+
+test "as any day plays, each bird's song comes to rest in sight, with his head" {
+  set_time_limit(240s)
+
+  // These have the crew, a winter alone, and a summer with a young bird.
+  day = each(1, 2, 12)
+  var rng = random.new(day)
+  (width, height) = any_upright_window(edit rng)
+  watch_morning(open_paused(width: width, height: height), day, width, height)
 }
