@@ -16,7 +16,7 @@ It's written in Stet, whose pages are experimental. It has only been tried in Ch
 - **Touch any song** to see its ancestors stacked beneath it, with who sang each and what changed. The story waits until you touch the wall again or press Escape. Tab and Enter reach the songs too.
 - **Sound** lets you hear the ribbons. In a stack, **Hear it change** plays the ancestors that are showing, from the machine up.
 
-Each visit tells a different story, unless the address has a seed, such as `?seed=7`. On a phone the wall slides sideways. If your device asks for less motion, the page opens paused.
+Each visit tells a different story, unless the address has a seed, such as `?seed=7`. On a phone the wall slides sideways, and each day it slides by itself to that day's songs and singers. If your device asks for less motion, the page opens paused.
 
     stet run --watch    # serves the page, and needs Node 22.15 or later
     stet test           # needs Chromium
@@ -56,6 +56,7 @@ These are only tested:
 - Mist, moonlight, rain, moss, the crew and the shaking tail all show in the picture.
 - Touching a song opens its own ancestors. The labels, the counts and the controls do what they say.
 - In a small window, a touched song comes into view with as many ancestors as fit, and stays there when a phone is turned.
+- From 360 pixels wide, each bird's song comes to rest wholly on the screen, with his head in sight, and is at least 24 pixels high to touch. The slider lands on the day's last song and its singer.
 - From 360 pixels wide, a stack's labels are whole through year 30, in type of at least 10 pixels, and clear of its tiles.
 - Each tile sounds on its own beat, and rests are silent. Nobody has judged the sound by ear.
 

@@ -43,8 +43,8 @@ header, footer {
 .frame { border-radius: 6px; overflow: auto hidden; box-shadow: 0 0 0 1px var(--edge); }
 .slide-hint { display: none; margin-block: -0.4rem; color: var(--lichen); font-size: 0.7rem; text-align: center; }
 
-/* From 360 pixels wide, just over half of the wall is in the frame, which is room for a stack and
-   its labels. On a wall that was any smaller, the labels would run into each other. */
+/* From 360 pixels wide, just over half of the wall is in the frame, which is room for a day's songs
+   and singers, or for a stack. On a much smaller wall, a stack's labels would run into each other. */
 .wall {
   position: relative;
   aspect-ratio: 2;

@@ -6,6 +6,7 @@ import ./canvas { Mosaic }
 import ./controls { AboutSong, Controls, Narration }
 import ./narrator
 import ./player
+import ./scene/framing
 import ./songs { Ancestors, SongButtons }
 
 with Speaker = WebSpeaker {}
@@ -13,13 +14,11 @@ with Speaker = WebSpeaker {}
 const config = site.Config { base: "./" }
 
 // A narrow screen shows only part of the wall. This is how far across its middle should be: on the
-// stack, on the crew, or on the singing bird.
+// stack, or on the day's songs and singers.
 live point_of_interest = if player.touched is not none {
   0.505
-} else if player.day == 0 {
-  0.53
 } else {
-  0.39
+  framing.middle_of(player.day, player.ribbons)
 }
 
 // The height isn't watched, since a phone's changes whenever scrolling hides its address bar.
@@ -33,7 +32,7 @@ task watch_width {
 }
 
 task bring_into_view {
-  restart on @point_of_interest, @window_width, player.ancestors
+  restart on @point_of_interest, @window_width, player.day, player.ancestors
 
   await next_draw()
 

@@ -115,13 +115,14 @@ fn watch_morning(tab: BrowserTab, day: Int, width: Int, height: Int) {
   tab.click("Play")
   expect becomes_true(20s, () => tab.value("Years") == "{day}")
   songs = bird_songs(day)
-  var seconds: F32 = 0, places = Set<Int>()
+  var seconds: F32 = 0, places = List<F64>()
   while tab.value("Years") == "{day}" {
     for sung in songs.filter(sung => 2 <= seconds - sung.start <= 3) {
       expect_song_and_singer(tab, sung, width, height)
     }
 
-    places.add(tab.bounding_box(css("canvas")).x.to_int_clamped())
+    place = tab.bounding_box(css("canvas")).x
+    if places.last() != place { places.push(place) }
     wait(500ms)
     seconds += 0.5
   }

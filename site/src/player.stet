@@ -38,7 +38,7 @@ pub var sounding_rung: Int? = none
 
 pub live today = Timetable(@tale.chronicle, @day)
 pub live horizon = max(first_horizon, @tale.days - 1)
-live ribbons = ribbon.ribbons_for(@tale.chronicle, @today)
+pub live ribbons = ribbon.ribbons_for(@tale.chronicle, @today)
 
 pub live ribbons_in_air = @ribbons.filter(sung => {
   sung.start <= @seconds and ribbon.strength(@today.hour(@seconds)) > 0
