@@ -180,3 +180,28 @@ test "as any day plays, each bird's song comes to rest in sight, with his head" 
   (width, height) = any_upright_window(edit rng)
   watch_morning(open_paused(width: width, height: height), day, width, height)
 }
+
+// The wall's full height, the words and the controls are all in the window, and none is on another.
+fn expect_whole_page(tab: BrowserTab, width: Int, height: Int) {
+  parts = tab.bounding_boxes(css(".frame, h2, .when p, .caption, .aside, footer button, input"))
+  expect parts.filter(part => not is_in_window(part, width, height)) == []
+  expect tab.bounding_box(css("canvas")).height == tab.bounding_box(css(".frame")).height
+  for i, part in parts {
+    expect parts[..i].filter(other => other.overlaps(part)) == []
+  }
+
+  expect not tab.overflows_horizontally(css("html"))
+}
+
+test "a phone on its side shows the wall, the caption and the controls together" {
+  set_time_limit(120s)
+  tab = open_paused(width: 844, height: 390)
+  expect_whole_page(tab, 844, 390)
+  for control in ["Play", "Years", "Hurry", "Sound"] { expect tab.is_visible(control) }
+  skip_to(tab, 33)
+  tab.tap("The jackhammer, as Banksia sings it")
+  wait(1s)
+  expect_whole_page(tab, 844, 390)
+  expect tab.is_visible("Back to the gully")
+  expect tab.bounding_boxes(css(".who, .what")).count(label => is_in_window(label, 844, 390)) == 42
+}
