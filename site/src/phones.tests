@@ -18,6 +18,14 @@ fn is_in_window(box: BoundingBox, width: Int, height: Int) -> Bool {
   0.0 <= box.x <= F64(width) - box.width and 0.0 <= box.y <= F64(height) - box.height
 }
 
+// The boxes on the wall that its frame or the window cuts off.
+fn cut_off(tab: BrowserTab, boxes: [BoundingBox], width: Int, height: Int) -> List<BoundingBox> {
+  frame = tab.bounding_box(css(".frame"))
+  boxes.filter(box => {
+    not (is_in_window(box, width, height) and frame.x <= box.x <= frame.x + frame.width - box.width)
+  })
+}
+
 // Where these tiles of the wall are in the window.
 fn boxes_of(tab: BrowserTab, tiles: [Shape]) -> List<BoundingBox> {
   canvas = tab.bounding_box(css("canvas"))
@@ -37,7 +45,7 @@ fn expect_whole_labels(tab: BrowserTab, shown: Stack, width: Int, height: Int) {
   tiles = boxes_of(tab, shown.rungs.flat_map(rung => tiles_from(rung.cell, shown.beats)))
   for side in [css(".who"), css(".what")] {
     labels = tab.bounding_boxes(side)
-    expect labels.filter(label => not is_in_window(label, width, height)) == []
+    expect cut_off(tab, labels, width, height) == []
     expect labels.filter(label => tiles.any(tile => tile.overlaps(label))) == []
 
     // A line of 10-pixel type is 12 high, and its letters need 10 to keep clear of the next.
@@ -89,12 +97,7 @@ fn head_on(perch: Perch) -> List<Shape> {
 }
 
 fn expect_in_sight(tab: BrowserTab, tiles: [Shape], width: Int, height: Int) {
-  frame = tab.bounding_box(css(".frame"))
-  hidden_tiles = boxes_of(tab, tiles).count(box => {
-    not (is_in_window(box, width, height) and frame.x <= box.x <= frame.x + frame.width - box.width)
-  })
-
-  expect hidden_tiles == 0
+  expect cut_off(tab, boxes_of(tab, tiles), width, height) == []
 }
 
 fn bird_songs(day: Int) -> List<Ribbon> {
@@ -204,4 +207,24 @@ test "a phone on its side shows the wall, the caption and the controls together"
   expect_whole_page(tab, 844, 390)
   expect tab.is_visible("Back to the gully")
   expect tab.bounding_boxes(css(".who, .what")).count(label => is_in_window(label, 844, 390)) == 42
+}
+
+test "any phone on its side shows the whole page, on any day and with any stack open" {
+  set_time_limit(240s)
+  tab = open_paused()
+  var rng = random.new(1)
+  for _ in 0..12 {
+    (day, width, height) = (rng.between(1, 33), rng.between(608, 1000), rng.between(336, 480))
+    tab.resize(width, height)
+    skip_to(tab, day)
+    expect_whole_page(tab, width, height)
+    for sung in bird_songs(day) { expect_song_and_singer(tab, sung, width, height) }
+
+    touched = rng.choice(noon_of(day).ribbons) else panic("the day is silent")
+    tab.tap(css("#song-{touched.id}"))
+    wait(1s)
+    expect_whole_page(tab, width, height)
+    expect_whole_labels(tab, Stack(told_through(day), touched, 0), width, height)
+    tab.press("escape")
+  }
 }
