@@ -56,6 +56,7 @@ These are only tested:
 - Mist, moonlight, rain, moss, the crew and the shaking tail all show in the picture.
 - Touching a song opens its own ancestors. The labels, the counts and the controls do what they say.
 - In a small window, a touched song comes into view with as many ancestors as fit, and stays there when a phone is turned.
+- A phone on its side shows the wall's full height, the words and the controls together, with a stack open or not. That's any window from 608 pixels wide, and from 336 to 480 high. A shorter one scrolls.
 - From 360 pixels wide, each bird's song comes to rest wholly on the screen, with his head in sight, and is at least 24 pixels high to touch. The slider lands on the day's last song and its singer.
 - From 360 pixels wide, a stack's labels are whole through year 30, in type of at least 10 pixels, and clear of its tiles.
 - Each tile sounds on its own beat, and rests are silent. Nobody has judged the sound by ear.

@@ -43,12 +43,12 @@ header, footer {
 .frame { border-radius: 6px; overflow: auto hidden; box-shadow: 0 0 0 1px var(--edge); }
 .slide-hint { display: none; margin-block: -0.4rem; color: var(--lichen); font-size: 0.7rem; text-align: center; }
 
-/* From 360 pixels wide, just over half of the wall is in the frame, which is room for a day's songs
-   and singers, or for a stack. On a much smaller wall, a stack's labels would run into each other. */
+/* From 360 pixels wide, at least half of the wall is in the frame, which is room for a day's songs
+   and singers, or for a stack. Below 672 pixels, a stack's labels would run into each other. */
 .wall {
   position: relative;
   aspect-ratio: 2;
-  min-width: clamp(712px, 198%, 58rem);
+  min-width: clamp(672px, min(198%, 200svh), 58rem);
   container-type: inline-size;
 }
 
@@ -120,6 +120,34 @@ canvas { display: block; width: 100%; height: 100%; }
   .controls { flex-wrap: wrap; align-content: start; height: 5.5rem; }
   .controls button { flex: 1 0 auto; }
   .years { flex-basis: 100%; order: -1; }
+}
+
+/* A short window has no room for anything above the wall. */
+@media (max-height: 30rem) {
+  main { padding-block: 0; }
+  .frame { order: -1; }
+  .slide-hint { display: none; }
+}
+
+/* On a phone that's on its side, the words and the controls go beside the wall. */
+@media (max-height: 30rem) and (min-width: 38rem) {
+  main {
+    grid-template: auto 1fr / minmax(0, max(672px, 200svh)) 15.5rem;
+    justify-content: center;
+    gap: 0;
+    width: 100%;
+  }
+
+  .frame { grid-row: span 2; align-self: center; }
+  header, footer { flex-flow: column; align-items: stretch; gap: 0.3rem; padding: 0.4rem 0.7rem; }
+  h1, h2 { font-size: 1.1rem; }
+  hgroup p, .aside { font-size: 0.75rem; line-height: 1.25; }
+  .caption { font-size: 0.95rem; line-height: 1.2; }
+  .when, .words, .controls { flex: none; height: auto; text-align: left; }
+  .controls { flex-wrap: wrap; gap: 0.3rem; }
+  .controls button { flex: 1 0 auto; padding-inline: 0.4rem; font-size: 0.875rem; }
+  .years { flex-basis: 100%; order: -1; }
+  .years input { flex: 1; width: 4rem; }
 }
 
 @media (prefers-reduced-motion: no-preference) {

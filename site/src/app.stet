@@ -21,18 +21,21 @@ live point_of_interest = if player.touched is not none {
   framing.middle_of(player.day, player.ribbons)
 }
 
-// The height isn't watched, since a phone's changes whenever scrolling hides its address bar.
-var window_width = Window.size().0
+// The widths of the frame and of the wall. The window's height isn't watched, since a phone's
+// changes whenever scrolling hides its address bar.
+var widths = (0, 0)
 
-task watch_width {
+task watch_widths {
+  await next_draw()
   loop {
+    frame = document.element("div.frame")
+    @widths = (frame.client_width, frame.scroll_width)
     await Window.wait_for(["resize"])
-    @window_width = Window.size().0
   }
 }
 
 task bring_into_view {
-  restart on @point_of_interest, @window_width, player.day, player.ancestors
+  restart on @point_of_interest, @widths, player.day, player.ancestors
 
   await next_draw()
 

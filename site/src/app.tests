@@ -194,13 +194,13 @@ test "any song's ancestors come into any window, and stay in it when it changes 
 
 test "a visitor can scroll down a stack, even as that hides the phone's address bar" {
   set_time_limit(120s)
-  tab = open_paused(width: 844, height: 300)
+  tab = open_paused(width: 844, height: 200)
   skip_to(tab, 33)
   tab.tap("The jackhammer, as Banksia sings it")
   wait(1s)
   tab.scroll_by(css(".backdrop"), 0.0, 150.0)
-  tab.resize(844, 350)
+  tab.resize(844, 250)
   wait(1s)
   rows = tab.bounding_boxes(css(".who"))
-  expect rows[0].y < 0.0 and rows[rows.size - 1].y < 300.0
+  expect rows[0].y < 0.0 and rows[rows.size - 1].y < 200.0
 }

@@ -211,7 +211,9 @@ test "a phone on its side shows the wall, the caption and the controls together"
 
 test "any phone on its side shows the whole page, on any day and with any stack open" {
   set_time_limit(240s)
-  tab = open_paused()
+
+  // A touch screen has larger buttons.
+  tab = open_paused(has_touch_screen: each(false, true))
   var rng = random.new(1)
   for _ in 0..12 {
     (day, width, height) = (rng.between(1, 33), rng.between(608, 1000), rng.between(336, 480))
