@@ -6,21 +6,23 @@ import ./scene/fixtures { line_of, noon_of, told_through }
 
 with test_tabs
 
-// Touches the wall where the morning's first song hangs.
-fn touch_first_song(tab: BrowserTab) {
-  box = tab.bounding_box(css(".wall"))
-  tab.point_at(css(".wall"), box.width * 0.5, box.height * 0.575)
+// `x` and `y` are pixels from the wall's top left corner.
+fn touch(tab: BrowserTab, x: F64, y: F64) {
+  tab.point_at(css(".wall"), x, y)
   tab.pointer_down()
   tab.pointer_up()
   wait(1s)
 }
 
+// Touches the wall where the morning's first song hangs.
+fn touch_first_song(tab: BrowserTab) {
+  box = tab.bounding_box(css(".wall"))
+  touch(tab, box.width * 0.5, box.height * 0.575)
+}
+
 fn touch_cell(tab: BrowserTab, cell: Cell) {
   at = cell.center() * (F32(tab.bounding_box(css(".wall")).width) / wall.width)
-  tab.point_at(css(".wall"), F64(at.x), F64(at.y))
-  tab.pointer_down()
-  tab.pointer_up()
-  wait(1s)
+  touch(tab, F64(at.x), F64(at.y))
 }
 
 fn first_songs_line(day: Int) -> List<List<Tone>> {
@@ -160,4 +162,14 @@ test "songs that have faded into the night can't be touched" {
   tab.click("Play")
   expect becomes_true(13s, () => tab.count(css(".song")) == 0)
   expect tab.value("Years") == "1"
+}
+
+test "at the opening, a white tile near the truck opens its song, and the sun opens nothing" {
+  set_time_limit(120s)
+  tab = open_paused(width: 1440, height: 900)
+  touch(tab, 1085.0, 243.0)
+  expect text_of(tab, ".caption") == "The reversing truck itself"
+  tab.click("Back to the gully")
+  touch_cell(tab, grid.cell_at(vec2(1275, 92)))
+  expect not tab.is_visible("Back to the gully")
 }
