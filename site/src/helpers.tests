@@ -1,6 +1,6 @@
 // Steps that the page tests share.
 import shading { Vec2, rgb }
-import test_tabs { BrowserTab, TestColor, css, open_blank_tab, wait }
+import test_tabs { BrowserTab, TestColor, becomes_true, css, open_blank_tab, wait }
 import ./mosaic/grid { Cell }
 import ./mosaic/wall
 import ./rules/song { Tone }
@@ -20,6 +20,14 @@ pub fn open_paused(width: Int = 1280, height: Int = 800, seed: Int = usual_seed,
 pub fn skip_to(tab: BrowserTab, day: Int) {
   tab.type("Years", "{day}")
   wait(1s)
+}
+
+// Plays from the noon before, until so many seconds into a day. They pass in halves.
+pub fn play_until(tab: BrowserTab, day: Int, seconds: F32) {
+  skip_to(tab, day - 1)
+  tab.click("Play")
+  expect becomes_true(20s, () => tab.value("Years") == "{day}")
+  wait(500ms * (seconds * 2).to_int_clamped())
 }
 
 pub fn text_of(tab: BrowserTab, selector: Str) -> Text { tab.texts(css(selector)).join(" | ") }

@@ -1,7 +1,7 @@
 // What a small window shows, without the visitor's sliding or scrolling.
 import random { Rng }
-import test_tabs { BoundingBox, BrowserTab, becomes_true, css, wait }
-import ./helpers { open_paused, skip_to }
+import test_tabs { BoundingBox, BrowserTab, css, wait }
+import ./helpers { open_paused, play_until, skip_to }
 import ./mosaic/grid { Cell }
 import ./mosaic/shape { Shape }
 import ./mosaic/wall
@@ -114,9 +114,7 @@ fn expect_song_and_singer(tab: BrowserTab, sung: Ribbon, width: Int, height: Int
 // Plays a day from before dawn, and looks at each bird's song just before and after its last tile
 // lands, which is two and a half seconds after it begins.
 fn watch_morning(tab: BrowserTab, day: Int, width: Int, height: Int) {
-  skip_to(tab, day - 1)
-  tab.click("Play")
-  expect becomes_true(20s, () => tab.value("Years") == "{day}")
+  play_until(tab, day, 0)
   songs = bird_songs(day)
   var seconds: F32 = 0, places = List<F64>()
   while tab.value("Years") == "{day}" {

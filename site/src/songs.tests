@@ -1,8 +1,9 @@
+import random
 import shading { vec2 }
-import test_tabs { BrowserTab, becomes_true, css, role, wait }
-import ./helpers { open_paused, ribbon_at, skip_to, text_of, tones_at }
+import test_tabs { BoundingBox, BrowserTab, becomes_true, css, role, wait }
+import ./helpers { open_paused, play_until, ribbon_at, skip_to, text_of, tones_at }
 import ./rules/song { Tone }
-import ./scene/fixtures { line_of, noon_of, told_through }
+import ./scene/fixtures { line_of, moment_of, noon_of, seen_in_flight, told_through }
 
 with test_tabs
 
@@ -172,4 +173,38 @@ test "at the opening, a white tile near the truck opens its song, and the sun op
   tab.click("Back to the gully")
   touch_cell(tab, grid.cell_at(vec2(1275, 92)))
   expect not tab.is_visible("Back to the gully")
+}
+
+fn is_clear_of_buttons(tab: BrowserTab, cell: Cell) -> Bool {
+  box = tab.bounding_box(css(".wall"))
+  at = cell.center() * (F32(box.width) / wall.width) - 1
+  spot = BoundingBox { x: box.x + F64(at.x), y: box.y + F64(at.y), width: 2.0, height: 2.0 }
+  not tab.bounding_boxes(css(".song")).any(button => button.overlaps(spot))
+}
+
+test "whenever a morning is paused, any tile in flight opens the song that it's from" {
+  set_time_limit(240s)
+
+  // These have the machines, both birds, and tiles from the creek and the rain.
+  day = each(1, 10)
+  tab = open_paused()
+  var rng = random.new(day), touches = 0
+  for _ in 0..3 {
+    moment = moment_of(day, F32(rng.between(1, 28)) / 2)
+    play_until(tab, day, moment.seconds)
+    tab.click("Pause")
+    wait(1s)
+
+    // Where two share a cell, this keeps the later.
+    for cell, id in Map.of(seen_in_flight(moment).sorted_by(tile => tile.1), tile => tile) {
+      if not is_clear_of_buttons(tab, cell) { continue }
+      touch_cell(tab, cell)
+      expect text_of(tab, ".caption") == labels.title(told_through(day).tellings[id])
+      tab.press("escape")
+      expect tab.is_focused(css("#song-{id}"))
+      touches += 1
+    }
+  }
+
+  expect touches > 10
 }

@@ -1,13 +1,15 @@
 // What the scene's tests share with the page's.
 import shading { Rgb, rgb }
 import ../mosaic/color { hex }
+import ../mosaic/grid { Cell }
 import ../rules/chronicle { Chronicle }
 import ../rules/song { Tone }
 import ../rules/story { Story }
 import ../rules/timetable { Timetable }
-import ./air { tone_code }
+import ./air { Air, ink, tone_code }
 import ./gully { Tile }
 import ./picture { Picture }
+import ./ribbon { Ribbon }
 
 // The page tests open the story with this seed.
 pub const usual_seed = 7
@@ -22,6 +24,37 @@ pub fn noon_of(day: Int, clock: F32 = 0) -> Picture {
   told = told_through(day)
   today = Timetable(told, day)
   Picture(told, today, today.noon, clock)
+}
+
+pub fn moment_of(day: Int, seconds: F32, clock: F32 = 0) -> Picture {
+  told = told_through(day)
+  Picture(told, Timetable(told, day), seconds, clock)
+}
+
+// Each cell that's colored by a tile in flight, with the number of the song that the tile is from.
+pub fn seen_in_flight(moment: Picture) -> List<(Cell, Int)> {
+  var seen = List<(Cell, Int)>()
+  for sung in moment.ribbons {
+    own = cells_lit_by(sung, [], moment.seconds)
+    for cell in cells_lit_by(sung, moment.ribbons, moment.seconds) {
+      from = if own.has(cell) { some(sung.id) } else { sung.telling.retelling?.loan?.from }
+      seen.push((cell, from else panic("a tile came from nowhere")))
+    }
+  }
+
+  seen
+}
+
+fn cells_lit_by(sung: Ribbon, lenders: [Ribbon], seconds: F32) -> List<Cell> {
+  var tints = Air()
+  sung.fly(edit tints, lenders, seconds, 0)
+  every_cell().filter(cell => tints.over(cell, ink) != ink)
+}
+
+pub fn every_cell() -> List<Cell> {
+  List.filled_by(grid.columns * grid.rows, i => {
+    Cell { column: i % grid.columns, row: i / grid.columns }
+  })
 }
 
 // The colors that the canvas is given for these tiles.

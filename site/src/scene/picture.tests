@@ -1,7 +1,7 @@
 import shading { white }
 import ../rules/story { Story }
 import ./gully { Gully }
-import ./fixtures { brightness, noon_of, shown_on, told_through, tone_shown_by }
+import ./fixtures { brightness, moment_of, noon_of, shown_on, told_through, tone_shown_by }
 
 test "a tile that's flying past never changes a song that has landed" {
   var story = Story(7)
@@ -51,11 +51,6 @@ test "from noon until night, all of a day's songs are on the wall, tile for tile
       expect seen == sung.map(telling => telling.song.tiles)
     }
   }
-}
-
-fn moment_of(day: Int, seconds: F32, clock: F32 = 0) -> Picture {
-  told = told_through(day)
-  Picture(told, Timetable(told, day), seconds, clock)
 }
 
 test "he's seen to throw his tail forward and shake it, and only while he's displaying" {
