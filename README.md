@@ -7,13 +7,12 @@ It's written in Stet, whose pages are experimental. It has only been tried in Ch
 ## Questions for the owner
 
 - **Should a song ripple in its stack?** Its green tiles hold still there, because the story waits. They could go on rippling, but rows would be harder to compare.
-- **Should tiles in flight take a touch?** A song is touched where it comes to rest, from the moment it begins. Its tiles take about a second to get there, and touching one on its way doesn't open it.
 - **Should Hurry speed up the sound, or silence it?** Songs keep their own tempo, so they overlap, and a copy can be heard to start before its source has ended.
 
 ## Using it
 
 - **Watch.** Thirty years take about ten minutes, and the story goes on after that. **Hurry** is four times as fast, and the slider skips forward or back.
-- **Touch any song** to see its ancestors stacked beneath it, with who sang each and what changed. The story waits until you touch the wall again or press Escape. Tab and Enter reach the songs too.
+- **Touch any song** to see its ancestors stacked beneath it, with who sang each and what changed. The story waits until you touch the wall again or press Escape. Tab and Enter reach the songs too. A touch on or next to a flying tile opens its song, and a borrowed tile opens the creek or the rain. A song's resting place comes first, then the nearer flying tile, counted in whole tiles, and then the later song.
 - **Sound** lets you hear the ribbons. In a stack, **Hear it change** plays the ancestors that are showing, from the machine up.
 
 Each visit tells a different story, unless the address has a seed, such as `?seed=7`. On a phone the wall slides sideways, and each day it slides by itself to that day's songs and singers. If your device asks for less motion, the page opens paused.
@@ -54,7 +53,7 @@ These are only tested:
 - The wall shows the recorded songs, tile for tile. Stacks are compared with a plain model for many seeds. For one seed, page tests read ribbons and short, long and folded stacks back from the canvas.
 - Any two kinds of tile differ in color and in sound. The creek's tiles ripple while the story plays, and a song's other tiles hold still.
 - Mist, moonlight, rain, moss, the crew and the shaking tail all show in the picture.
-- Touching a song opens its own ancestors. The labels, the counts and the controls do what they say.
+- Touching a song, at rest or in flight, opens its own ancestors. The labels, the counts and the controls do what they say.
 - In a small window, a touched song comes into view with as many ancestors as fit, and stays there when a phone is turned.
 - A phone on its side shows the wall's full height, the words and the controls together, with a stack open or not. That's any window from 608 pixels wide, and from 336 to 480 high. A shorter one scrolls.
 - From 360 pixels wide, each bird's song comes to rest wholly on the screen, with his head in sight, and is at least 24 pixels high to touch. The slider lands on the day's last song and its singer.

@@ -7,7 +7,7 @@ import ./controls { AboutSong, Controls, Narration }
 import ./narrator
 import ./player
 import ./scene/framing
-import ./songs { Ancestors, SongButtons }
+import ./songs { Ancestors, Songs }
 
 with Speaker = WebSpeaker {}
 
@@ -65,7 +65,7 @@ view Page() {
     <div class="frame">
       <div class="wall">
         <Mosaic/>
-        if player.ancestors is some(shown) { <Ancestors shown={shown}/> } else { <SongButtons/> }
+        if player.ancestors is some(shown) { <Ancestors shown={shown}/> } else { <Songs/> }
       </div>
     </div>
     <p class="slide-hint">"‹ slide to look along the gully ›"</p>

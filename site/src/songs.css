@@ -8,7 +8,7 @@
   cursor: pointer;
 }
 
-.backdrop { position: absolute; inset: 0; }
+.songs, .backdrop { position: absolute; inset: 0; -webkit-tap-highlight-color: transparent; }
 
 .ancestors {
   margin: 0;

@@ -1,14 +1,36 @@
-// What lies over the wall: a clear button on each ribbon, and the labels of a stack of ancestors.
+// What lies over the wall: clear places to touch the songs, and the labels of a stack of ancestors.
+import shading { vec2 }
 import ./labels
 import ./mosaic/grid { Cell }
 import ./mosaic/wall
 import ./player
+import ./scene/ribbon { Ribbon, flying_near }
 import ./scene/stack { Rung, Stack }
 
 fn percent_across(columns: Int) -> F64 { F64(columns) * 100.0 / F64(grid.columns) }
 fn percent_down(cell: Cell) -> F64 { F64(cell.center().y / wall.height * 100) }
 
-pub view SongButtons() {
+fn song_flying_under(pointer: PointerEvent) -> Ribbon? {
+  at = vec2(F32(pointer.x), F32(pointer.y)) * (wall.width / F32(pointer.width))
+  flying_near(grid.cell_at(at), player.ribbons, player.seconds)
+}
+
+// A touch that misses the buttons may catch a tile in flight.
+pub view Songs() {
+  // It's caught as the finger comes down, since it has flown on by the time that lifts.
+  var caught: Ribbon? = none
+
+  <div
+    class="songs"
+    role="presentation"
+    on.pointerdown={@caught = if event.target_is_self { song_flying_under(event) } else { none }}
+    on.click={if event.target_is_self and @caught is some(sung) { player.open(sung) }}
+  >
+    <SongButtons/>
+  </div>
+}
+
+view SongButtons() {
   for ribbon in player.ribbons_in_air {
     beats = ribbon.telling.song.tiles.size
     <button

@@ -189,8 +189,8 @@ test "whenever a morning is paused, any tile in flight opens the song that it's 
   day = each(1, 10)
   tab = open_paused()
   var rng = random.new(day), touches = 0
-  for _ in 0..3 {
-    moment = moment_of(day, F32(rng.between(1, 28)) / 2)
+  for earliest in [3, 6, 9] {
+    moment = moment_of(day, F32(earliest) + F32(rng.below(6)) / 2)
     play_until(tab, day, moment.seconds)
     tab.click("Pause")
     wait(1s)
@@ -207,4 +207,53 @@ test "whenever a morning is paused, any tile in flight opens the song that it's 
   }
 
   expect touches > 10
+}
+
+test "a tile that's flying past another song's resting place leaves the touch to that song" {
+  set_time_limit(120s)
+  moment = moment_of(6, 10.5)
+  first = moment.ribbons[1]
+  (cell, _) = seen_in_flight(moment).first_where(tile => {
+    tile.1 != first.id and 33 <= tile.0.row <= 35 and 52 <= tile.0.column <= 68
+  }) else panic("no tile is passing")
+
+  tab = open_paused()
+  play_until(tab, 6, moment.seconds)
+  tab.click("Pause")
+  touch_cell(tab, cell)
+  tab.press("escape")
+  expect tab.is_focused(css("#song-{first.id}"))
+}
+
+test "a finger catches the tile that it comes down on, unless it slides the wall" {
+  set_time_limit(120s)
+  tab = open_paused(width: 844, height: 390, has_touch_screen: true)
+  wait(1s)
+  tab.finger_down(css(".wall"), 601.0, 135.0)
+  tab.finger_move(css(".wall"), 540.0, 135.0)
+  tab.finger_up()
+  wait(1s)
+  tab.click("Play")
+  tab.finger_down(css(".wall"), 601.0, 135.0)
+  wait(1500ms)
+  tab.finger_up()
+  expect text_of(tab, ".caption") == "The reversing truck itself"
+}
+
+test "a double click on a flying tile leaves its song open" {
+  set_time_limit(120s)
+  tab = open_paused(width: 1440, height: 900)
+  tab.point_at(css(".wall"), 1085.0, 243.0)
+  tab.double_click(css(".wall"))
+  wait(1s)
+  expect text_of(tab, ".caption") == "The reversing truck itself"
+}
+
+test "Tab stops once for each song, even one that's in flight" {
+  set_time_limit(120s)
+  tab = open_paused()
+  for stop in ["The creek itself", "The jackhammer itself", "The reversing truck itself", "Play"] {
+    tab.press("tab")
+    expect tab.is_focused(role(:button, stop))
+  }
 }

@@ -83,19 +83,46 @@ pub fn Ribbon.lay(self, edit air: Air, seconds: F32, clock: F32, shown: F32) {
   for end in [-1, tiles.size] { air.tint(@lane.moved(end, 0), ink, shown * 0.8) }
 }
 
+// A tile in flight. `from` is the id of the ribbon that it belongs to.
+data Flier { cell: Cell, beat: Int, from: Int }
+
 // The tiles that are still on their way, and one that the bird is fetching from another ribbon.
-pub fn Ribbon.fly(self, edit air: Air, others: [Ribbon], seconds: F32, clock: F32) {
+fn Ribbon.fliers(self, others: [Ribbon], seconds: F32) -> List<Flier> {
+  var fliers = List<Flier>()
   for beat, tone in @telling.song.tiles {
     if tone == :rest { continue }
     cell = in_flight(@source, @lane.moved(beat, 0).center(), @flown(beat, seconds)) else continue
-    air.tint(cell, tone_color(tone, beat, clock), 1)
+    fliers.push(Flier { cell, beat, from: @id })
   }
 
-  loan = @telling.retelling?.loan else return
-  lender = others.first_where(other => other.id == loan.from) else return
+  loan = @telling.retelling?.loan else return fliers
+  lender = others.first_where(other => other.id == loan.from) else return fliers
   fetched = 1 + (seconds - @sounds_at(loan.beat)) / borrowing
-  cell = in_flight(lender.lane.moved(loan.from_beat, 0).center(), @source, fetched) else return
-  air.tint(cell, tone_color(@telling.song.tiles[loan.beat], loan.beat, clock), 1)
+  if in_flight(lender.lane.moved(loan.from_beat, 0).center(), @source, fetched) is some(cell) {
+    fliers.push(Flier { cell, beat: loan.beat, from: lender.id })
+  }
+
+  fliers
+}
+
+pub fn Ribbon.fly(self, edit air: Air, others: [Ribbon], seconds: F32, clock: F32) {
+  for flier in @fliers(others, seconds) {
+    air.tint(flier.cell, tone_color(@telling.song.tiles[flier.beat], flier.beat, clock), 1)
+  }
+}
+
+// The song that has a tile flying through a cell, or through one of the eight round it. The nearer
+// tile wins, and then the later song.
+pub fn flying_near(touched: Cell, ribbons: [Ribbon], seconds: F32) -> Ribbon? {
+  nearest = try ribbons
+    .flat_map(sung => sung.fliers(ribbons, seconds))
+    .filter(flier => squared_distance(flier.cell, touched) <= 2)
+    .min_by(flier => (squared_distance(flier.cell, touched), -flier.from))
+  ribbons.first_where(sung => sung.id == nearest.from)
+}
+
+fn squared_distance(a: Cell, b: Cell) -> Int {
+  (a.column - b.column).pow(2) + (a.row - b.row).pow(2)
 }
 
 fn in_flight(from: Vec2, to: Vec2, flown: F32) -> Cell? {

@@ -1,5 +1,5 @@
 import ../rules/story { Story }
-import ./fixtures { tone_shown_by }
+import ./fixtures { moment_of, seen_in_flight, tone_shown_by }
 import ./gully { Gully }
 
 fn ribbons_on(seed: Int, day: Int) -> List<Ribbon> {
@@ -47,4 +47,56 @@ test "a bird's song sets out from his own beak, and nothing of it shows before t
   expect tints == Air()
   sung.fly(edit tints, [], sung.start, 0)
   expect tone_shown_by(tints.over(beak, ink)) == sung.telling.song.tiles[0]
+}
+
+// A plain model of a touch: it tries the cell itself, then its sides, and then its corners.
+fn song_reached(seen: [(Cell, Int)], touched: Cell) -> Int? {
+  rings: List<List<(Int, Int)>> = [
+    [(0, 0)],
+    [(1, 0), (-1, 0), (0, 1), (0, -1)],
+    [(1, 1), (1, -1), (-1, 1), (-1, -1)],
+  ]
+
+  for ring in rings {
+    there = seen.filter(tile => ring.any(step => touched.moved(step.0, step.1) == tile.0))
+    if there.map(tile => tile.1).max() is some(latest) { return latest }
+  }
+
+  none
+}
+
+test "all morning, a touch reaches the nearest flying tile that's next to it, and no further" {
+  set_time_limit(120s)
+  moments = [1, 6, 10].flat_map(day => List.filled_by(150, tick => moment_of(day, F32(tick) / 10)))
+  var contests = 0
+  for moment in moments {
+    seen = seen_in_flight(moment)
+    for (cell, id) in seen {
+      for i in 0..25 {
+        touched = cell.moved(i % 5 - 2, i / 5 - 2)
+        opened = flying_near(touched, moment.ribbons, moment.seconds)?.id
+        expect opened == song_reached(seen, touched)
+        if opened != id and song_reached([(cell, id)], touched) == id { contests += 1 }
+      }
+    }
+  }
+
+  expect contests > 0
+}
+
+test "a borrowed tile opens the creek or the rain, even before the bird begins" {
+  var lenders = Set<Sound>(), early = 0
+  for day in 2..20 {
+    ribbons = ribbons_on(7, day)
+    for sung in ribbons {
+      loan = sung.telling.retelling?.loan else continue
+      lender = ribbons.first_where(other => other.id == loan.from) else panic("nobody lent it")
+      seconds = sung.sounds_at(loan.beat) - borrowing + 0.001
+      expect flying_near(lender.lane.moved(loan.from_beat, 0), ribbons, seconds) == lender
+      lenders.add(lender.telling.song.sound)
+      if seconds < sung.start { early += 1 }
+    }
+  }
+
+  expect lenders.size == 2 and early > 0
 }
