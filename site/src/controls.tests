@@ -1,7 +1,8 @@
-import test_tabs { css, wait }
+import test_tabs { becomes_true, css, wait }
 import ./audio/speaker { Speaker }
-import ./helpers { open_paused, skip_to, text_of }
+import ./helpers { open_paused, skip_to, text_of, tones_at }
 import ./rules/song { Tone }
+import ./scene/fixtures { noon_of }
 
 data Mute {}
 
@@ -55,4 +56,25 @@ test "the browser's own speaker can be started, stopped and started again" with 
   expect tab.count(css(".sounding")) == 1
   wait(2s)
   expect tab.count(css(".sounding")) == 0 and tab.is_visible("Hear it")
+}
+
+test "of eight songs in a winter, Hurry lets the first and the fifth be heard, and shows them all"
+    with test_tabs, Speaker = Mute {} {
+  set_time_limit(120s)
+  is_hurried = each(true, false)
+  tab = open_paused()
+  skip_to(tab, 5)
+  tab.click("Sound")
+  tab.click(if is_hurried { "Hurry" } else { "Play" })
+  expect becomes_true(30s, () => tab.value("Years") == "6" and tab.count(css(".song")) == 9)
+  wait(if is_hurried { 1s } else { 4s })
+
+  ribbons = noon_of(6).ribbons
+  songs = ribbons.map(sung => sung.telling.song.tiles)
+  expect Speaker.play.calls.map(call => call.args.tiles)
+    == (if is_hurried { [songs[0], songs[1], songs[5]] } else { songs })
+  expect Speaker.hush.calls.size == 0
+  for i, sung in ribbons {
+    expect tones_at(tab, sung.lane.column, sung.lane.row, songs[i].size) == songs[i]
+  }
 }
