@@ -1,4 +1,5 @@
-import test_tabs { becomes_true, css, wait }
+import random
+import test_tabs { becomes_true, css, role, wait }
 import ./audio/speaker { Speaker }
 import ./helpers { open_paused, skip_to, text_of, tones_at }
 import ./rules/song { Tone }
@@ -77,4 +78,62 @@ test "of eight songs in a winter, Hurry lets the first and the fifth be heard, a
   for i, sung in ribbons {
     expect tones_at(tab, sung.lane.column, sung.lane.row, songs[i].size) == songs[i]
   }
+}
+
+// Nineteen beats, at fourteen a second.
+const song_length = 1357ms
+
+// With frames of this length, no song begins exactly on one, where it's seen before it's heard.
+const frame = 333ms
+
+test "whatever is pressed, a song is heard as it begins, unless it would be hurried over another"
+    with test_tabs, Speaker = Mute {} {
+  set_time_limit(240s)
+  var day = each(1, 5, 9)
+  var rng = random.new(day)
+  tab = open_paused()
+  tab.set_frame_rate(3)
+  skip_to(tab, day - 1)
+  tab.click("Hurry")
+  expect becomes_true(10s, () => tab.value("Years") == "{day}")
+  tab.click("Sound")
+
+  var begun = 0, silenced = 0, quiet_at = Clock.monotonic(), due = List<List<Tone>>()
+  for _ in 0..60 {
+    match rng.below(16) {
+      0 | 1 => tab.click("Hurry")
+      2 => {
+        tab.click("Pause")
+        wait(frame * 3)
+        tab.click("Play")
+      }
+      3 => {
+        for _ in 0..2 { tab.click("Sound") }
+        quiet_at = Clock.monotonic()
+      }
+      4 if tab.count(css(".song")) > 0 => {
+        tab.click(role(:button, "The creek itself"))
+        tab.click("Back to the gully")
+        quiet_at = Clock.monotonic()
+      }
+      else => {}
+    }
+
+    wait(frame)
+    if tab.value("Years") != "{day}" { (day, begun) = (day + 1, 0) }
+    for sung in noon_of(day).ribbons[begun..max(begun, tab.count(css(".song")))] {
+      begun += 1
+      if not sung.telling.song.sound.is_machine { continue }
+      if tab.attribute("Hurry", "aria-pressed") == "true" and Clock.monotonic() < quiet_at {
+        silenced += 1
+      } else {
+        due.push(sung.telling.song.tiles)
+        quiet_at = Clock.monotonic() + song_length
+      }
+    }
+
+    expect Speaker.play.calls.map(call => call.args.tiles).filter(tiles => tiles.size == 19) == due
+  }
+
+  expect silenced > 0 and due.size > 0
 }
