@@ -4,16 +4,11 @@ A mosaic of a fern gully, in which sounds are ribbons of tile. A road crew works
 
 It's written in Stet, whose pages are experimental. It has only been tried in Chromium.
 
-## Questions for the owner
-
-- **Should a song ripple in its stack?** Its green tiles hold still there, because the story waits. They could go on rippling, but rows would be harder to compare.
-- **Should Hurry speed up the sound, or silence it?** Songs keep their own tempo, so they overlap, and a copy can be heard to start before its source has ended.
-
 ## Using it
 
 - **Watch.** Thirty years take about ten minutes, and the story goes on after that. **Hurry** is four times as fast, and the slider skips forward or back.
 - **Touch any song** to see its ancestors stacked beneath it, with who sang each and what changed. The story waits until you touch the wall again or press Escape. Tab and Enter reach the songs too. A touch on or next to a flying tile opens its song, and a borrowed tile opens the creek or the rain. A song's resting place comes first, then the nearer flying tile, counted in whole tiles, and then the later song.
-- **Sound** lets you hear the ribbons. In a stack, **Hear it change** plays the ancestors that are showing, from the machine up.
+- **Sound** lets you hear the ribbons. In a hurry they keep their tempo, and a machine's or a bird's song stays silent if it begins while another is being heard. The creek and the rain always sound. In a stack, **Hear it change** plays the ancestors that are showing, from the machine up.
 
 Each visit tells a different story, unless the address has a seed, such as `?seed=7`. On a phone the wall slides sideways, and each day it slides by itself to that day's songs and singers. If your device asks for less motion, the page opens paused.
 
@@ -58,6 +53,7 @@ These are only tested:
 - A phone on its side shows the wall's full height, the words and the controls together, with a stack open or not. That's any window from 608 pixels wide, and from 336 to 480 high. A shorter one scrolls.
 - From 360 pixels wide, each bird's song comes to rest wholly on the screen, with his head in sight, and is at least 24 pixels high to touch. The slider lands on the day's last song and its singer.
 - From 360 pixels wide, a stack's labels are whole through year 30, in type of at least 10 pixels, and clear of its tiles.
+- In a hurry, songs are heard one at a time, and at the ordinary pace all of them are.
 - Each tile sounds on its own beat, and rests are silent. Nobody has judged the sound by ear.
 
 ## What the brief left open
@@ -66,6 +62,7 @@ These are only tested:
 - The crew has a chainsaw too, in crimson.
 - A young bird spends four years on the log, and then six on the mound. Being in the gully on a day counts as hearing all of that day's sounds, so birds come and go in the night, when nothing sounds.
 - In a stack, one bird's unchanged retellings share a row, which says how many there were if the screen has room. A line of more than 26 rows is folded into pages, each of which ends at the machine.
+- Green tiles hold still in a stack, since still rows are easier to compare.
 - At 360 pixels wide a label has 117 pixels, and the longest through year 30 takes 108 in a font as wide as Arial. By their widths, all of them fit through year 120. After that, one such as "Sassafras 3, years 124–126" loses a letter or two until the wall is slid.
 
 ## The code

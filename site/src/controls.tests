@@ -19,9 +19,11 @@ test "it's silent until asked, and then each ribbon is heard once"
   tab = open_paused()
   tab.click("Hurry")
   wait(3s)
+  tab.click("Hurry")
   tab.click("Sound")
-  wait(6s)
+  wait(24s)
   tab.click("Sound")
+  tab.click("Hurry")
   wait(5s)
   heard = Speaker.play.calls.map(call => call.args.tiles[0])
   expect heard == [:pool, :hammer, :beep, :saw, :hammer, :beep, :saw]

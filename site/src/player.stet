@@ -1,8 +1,9 @@
 // The page's state: which story is being told, and how far it has got.
 import router
 import ./audio/speaker { Speaker }
+import ./rules/song { Song }
 import ./rules/story { Story }
-import ./rules/timetable { Timetable }
+import ./rules/timetable { Timetable, beats_a_second }
 import ./scene/ribbon { Ribbon }
 import ./scene/stack { Stack }
 
@@ -24,6 +25,10 @@ pub var seconds = opening_seconds
 pub var is_playing = not wants_less_motion()
 pub var is_hurried = false
 pub var is_audible = false
+
+// When the last machine's or bird's song to be heard is over. It's in milliseconds on the frames'
+// clock, since a song goes on sounding while the story is paused.
+var quiet_at = 0.0
 
 // How long the mist and the water have been moving. They don't hurry.
 pub var clock = 0.0
@@ -57,22 +62,37 @@ task pass_time {
   var last_frame = await Window.next_frame()
   loop {
     now = await Window.next_frame()
-    advance(min(now - last_frame, longest_frame_ms) / 1000.0)
+    advance(min(now - last_frame, longest_frame_ms) / 1000.0, now)
     last_frame = now
   }
 }
 
-fn advance(passed: F64) {
+fn advance(passed: F64, now: F64) {
   @clock += passed
   before = @seconds
   @seconds += F32(if @is_hurried { passed * hurried_pace } else { passed })
   for sung in @ribbons {
-    if @is_audible and before <= sung.start < @seconds { Speaker.play(sung.telling.song.tiles) }
+    if @is_audible and before <= sung.start < @seconds { sound(sung.telling.song, now) }
   }
 
   if @seconds < @today.length { return }
   @seconds = 0
   turn_to(@day + 1)
+}
+
+// Songs keep their own tempo in a hurry, so there's no time for all of them to be heard.
+fn sound(song: Song, now: F64) {
+  if song.sound.is_machine {
+    if @is_hurried and now < @quiet_at { return }
+    @quiet_at = now + F64(song.tiles.size) * 1000.0 / F64(beats_a_second)
+  }
+
+  Speaker.play(song.tiles)
+}
+
+fn hush() {
+  Speaker.hush()
+  @quiet_at = 0.0
 }
 
 fn turn_to(new_day: Int) {
@@ -96,7 +116,7 @@ pub fn toggle_hurry() {
 
 pub fn toggle_sound() {
   @is_audible = not @is_audible
-  if @is_audible { Speaker.wake() } else { Speaker.hush() }
+  if @is_audible { Speaker.wake() } else { hush() }
 }
 
 pub action open(sung: Ribbon) {
@@ -135,7 +155,7 @@ pub action recite() {
 
 pub fn stop_reciting() {
   recite.stop()
-  Speaker.hush()
+  hush()
   @sounding_rung = none
 }
 
