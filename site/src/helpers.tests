@@ -7,7 +7,12 @@ import ./rules/song { Tone }
 import ./scene/fixtures { tone_shown_by, usual_seed }
 
 // The page opens paused for someone who asks for less motion, which saves a test many frames.
-pub fn open_paused(width: Int = 1280, height: Int = 800, seed: Int = usual_seed, has_touch_screen: Bool = false) -> BrowserTab {
+pub fn open_paused(
+  width: Int = 1280,
+  height: Int = 800,
+  seed: Int = usual_seed,
+  has_touch_screen: Bool = false,
+) -> BrowserTab {
   tab = open_blank_tab()
   tab.resize(width, height)
   if has_touch_screen { tab.add_touch_screen() }

@@ -1,5 +1,5 @@
-// A narrow screen shows only part of the wall. All of a day's songs, and the head and breast of each
-// bird, lie within one half of it, so the wall has to slide only between days.
+// A narrow screen shows only part of the wall. All of a day's songs, and the head and breast of
+// each bird, lie within one half of it, so the wall has to slide only between days.
 import shading { vec2 }
 import ../mosaic/wall
 import ../rules/birds

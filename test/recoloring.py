@@ -1,0 +1,79 @@
+#!/usr/bin/env python3
+"""Checks that the built page shows everything by recoloring tiles that stay put.
+
+It's a script because a page test reads only one pixel at a time, and only from the canvas.
+"""
+import base64
+import functools
+import pathlib
+import subprocess
+import sys
+
+sys.dont_write_bytecode = True
+from support import chromium
+
+PROBE = pathlib.Path("test/support/probe.js").read_text()
+
+EVERY_SCENE = ["the opening", "a moonlit night", "a misty dawn", "a wet winter", "year 30", "a stack"]
+
+# Width, height, how much motion the visitor asks for, and what to look at. Each layout has one.
+WINDOWS = [
+    (1440, 900, "no-preference", EVERY_SCENE),
+    (820, 1180, "reduce", ["the opening"]),
+    (360, 740, "no-preference", ["the opening", "year 30", "a stack"]),
+    (844, 390, "reduce", ["year 30", "a stack"]),
+]
+
+# For each level of red, green or blue, how it shows at each gloss.
+SHADES = [bytes(min(level * gloss // 128, 255) for gloss in range(256)) for level in range(256)]
+
+
+def lay_tiles():
+    """Returns each tile's pixels, with their gloss."""
+    lines = subprocess.check_output(["stet", "run", "scripts/print_tiles.stet"]).splitlines()
+    rows = (list(map(int, line.split())) for line in lines)
+    return [(row[0::2], bytes(row[1::2])) for row in rows]
+
+
+@functools.cache
+def shades_giving(seen, gloss):
+    return [shade for shade in SHADES if shade[gloss] == seen]
+
+
+def is_one_color(channel, pixels, gloss):
+    seen = bytes([channel[pixel] for pixel in pixels])
+    return any(gloss.translate(shade) == seen for shade in shades_giving(seen[0], gloss[0]))
+
+
+def canvas_faults(tab, tiles):
+    image = base64.b64decode(tab.run("probe.pixels"))
+    *channels, opacity = (image[first::4] for first in range(4))
+    if opacity != b"\xff" * sum(len(pixels) for pixels, _ in tiles):
+        return ["the canvas isn't just covered by the wall's tiles"]
+    marked = sum(not all(is_one_color(channel, *tile) for channel in channels) for tile in tiles)
+    return [f"tiles that aren't all one color: {marked}"] if marked else []
+
+
+def open_tab(browser, width, height):
+    tab = chromium.Tab(browser)
+    size = {"width": width, "height": height, "deviceScaleFactor": 1, "mobile": False}
+    tab.call("Emulation.setDeviceMetricsOverride", **size)
+    return tab
+
+
+def main():
+    tiles, site = lay_tiles(), chromium.serve_site()
+    with chromium.start() as browser:
+        for width, height, motion, scenes in WINDOWS:
+            tab = open_tab(browser, width, height)
+            wish = {"name": "prefers-reduced-motion", "value": motion}
+            tab.call("Emulation.setEmulatedMedia", features=[wish])
+            tab.visit(site + "?seed=7", PROBE)
+            for scene in scenes:
+                tab.run("probe.show", scene)
+                faults = tab.run("probe.faults") + canvas_faults(tab, tiles)
+                if faults:
+                    sys.exit(f"At {width}x{height}, in {scene}: {'; '.join(faults)}")
+
+
+main()

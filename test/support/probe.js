@@ -1,0 +1,84 @@
+// Runs in the page before the page's own script. It notes what's drawn, and works the controls.
+{
+  const one = selector => document.querySelector(selector);
+  const all = selector => [...document.querySelectorAll(selector)];
+
+  // The pen may make an image and put the whole of it in place. Any other use is a fault.
+  const faults = new Set();
+  const pen = CanvasRenderingContext2D.prototype;
+  const { getImageData } = pen;
+  let pictures = 0;
+  for (const [name, { value }] of Object.entries(Object.getOwnPropertyDescriptors(pen))) {
+    if (typeof value != "function" || name == "createImageData") continue;
+    pen[name] = function (...args) {
+      const call = `${name}(${args})`;
+      if (call != "putImageData([object ImageData],0,0)") faults.add(`the page called ${call}`);
+      pictures++;
+      return value.apply(this, args);
+    };
+  }
+
+  const pixelsOf = canvas =>
+    getImageData.call(canvas.getContext("2d"), 0, 0, canvas.width, canvas.height).data;
+
+  const until = async condition => {
+    const deadline = performance.now() + 120_000;
+    while (!condition()) {
+      if (performance.now() > deadline) throw Error(`this never came true: ${condition}`);
+      await new Promise(requestAnimationFrame);
+    }
+  };
+
+  // Waits for the canvas to stop changing.
+  const settle = async () => {
+    let last, stillFrames;
+    await until(() => {
+      stillFrames = pictures == last ? stillFrames + 1 : 0;
+      last = pictures;
+      return pictures > 0 && stillFrames > 8;
+    });
+  };
+
+  const button = name => all("button").find(it => (it.ariaLabel ?? it.textContent) == name);
+
+  const playUntil = async (control, condition) => {
+    button(control)?.click();
+    await until(() => button("Pause") && condition());
+    button("Pause").click();
+  };
+
+  const skipTo = day => {
+    one("input").value = day;
+    one("input").dispatchEvent(new Event("input", { bubbles: true }));
+  };
+
+  // These come in this order, and each leaves the story paused.
+  const scenes = {
+    "the opening": () => playUntil("Play", () => true),
+    "a moonlit night": () => playUntil("Hurry", () => !one(".song")),
+    "a misty dawn": () => playUntil("Play", () => all(".song").length > 1),
+    "a wet winter": () => skipTo(10),
+    "year 30": () => skipTo(33),
+    "a stack": () => {
+      button("The jackhammer, as Banksia sings it").click();
+      return until(() => one(".who"));
+    },
+  };
+
+  window.probe = {
+    faults: () => [...faults],
+
+    async show(scene) {
+      await until(() => pictures > 0);
+      await scenes[scene]();
+      await settle();
+    },
+
+    // The canvas's own bytes, in base 64.
+    pixels: () => new Promise(resolve => {
+      const reader = new FileReader();
+      reader.onload = () => resolve(reader.result.split(",")[1]);
+      reader.readAsDataURL(new Blob([pixelsOf(one("canvas"))]));
+    }),
+  };
+}
