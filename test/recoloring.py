@@ -4,6 +4,7 @@
 It's a script because a page test reads only one pixel at a time, and only from the canvas.
 """
 import base64
+import concurrent.futures
 import functools
 import pathlib
 import subprocess
@@ -13,6 +14,7 @@ sys.dont_write_bytecode = True
 from support import chromium
 
 PROBE = pathlib.Path("test/support/probe.js").read_text()
+BARE_CANVAS = pathlib.Path("test/support/bare_canvas.js").read_text()
 
 EVERY_SCENE = ["the opening", "a moonlit night", "a misty dawn", "a wet winter", "year 30", "a stack"]
 
@@ -54,6 +56,18 @@ def canvas_faults(tab, tiles):
     return [f"tiles that aren't all one color: {marked}"] if marked else []
 
 
+def screen_faults(tab, bare_tab):
+    layout = tab.run("probe.layout")
+    bare_tab.run("bare.show", tab.run("probe.png"), layout)
+    shots = [it.call("Page.captureScreenshot", optimizeForSpeed=True) for it in (tab, bare_tab)]
+    found = bare_tab.run("bare.compare", *(shot["data"] for shot in shots), layout)
+
+    # Chromium scales a canvas in sixteenths of a pixel, and can round a few columns either way.
+    if found["share"] <= 0.02 and found["worst"] <= 256 / 16:
+        return []
+    return ["{share:.2%} of the wall isn't as on a bare canvas, by up to {worst}".format(**found)]
+
+
 def open_tab(browser, width, height):
     tab = chromium.Tab(browser)
     size = {"width": width, "height": height, "deviceScaleFactor": 1, "mobile": False}
@@ -61,19 +75,32 @@ def open_tab(browser, width, height):
     return tab
 
 
+def check_window(browser, site, tiles, width, height, motion, scenes):
+    bare_tab, tab = open_tab(browser, width, height), open_tab(browser, width, height)
+    bare_tab.visit("data:text/html,<!doctype html>", BARE_CANVAS)
+    wish = {"name": "prefers-reduced-motion", "value": motion}
+    tab.call("Emulation.setEmulatedMedia", features=[wish])
+    tab.visit(site + "?seed=7", PROBE)
+    for scene in scenes:
+        tab.run("probe.show", scene)
+
+        # The pointer rests on the wall, clear of the songs, in case a style waits for it.
+        frame = tab.run("probe.layout")["frame"]
+        tab.call("Input.dispatchMouseEvent", type="mouseMoved", x=frame["x"] + 20, y=frame["y"] + 20)
+        faults = canvas_faults(tab, tiles) + screen_faults(tab, bare_tab) + tab.run("probe.faults")
+        if faults:
+            sys.exit(f"At {width}x{height}, in {scene}: {'; '.join(faults)}")
+
+
 def main():
     tiles, site = lay_tiles(), chromium.serve_site()
-    with chromium.start() as browser:
-        for width, height, motion, scenes in WINDOWS:
-            tab = open_tab(browser, width, height)
-            wish = {"name": "prefers-reduced-motion", "value": motion}
-            tab.call("Emulation.setEmulatedMedia", features=[wish])
-            tab.visit(site + "?seed=7", PROBE)
-            for scene in scenes:
-                tab.run("probe.show", scene)
-                faults = tab.run("probe.faults") + canvas_faults(tab, tiles)
-                if faults:
-                    sys.exit(f"At {width}x{height}, in {scene}: {'; '.join(faults)}")
+
+    def check(window):
+        with chromium.start() as browser:
+            check_window(browser, site, tiles, *window)
+
+    with concurrent.futures.ThreadPoolExecutor(2) as pool:
+        list(pool.map(check, WINDOWS))
 
 
 main()

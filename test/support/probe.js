@@ -18,6 +18,22 @@
     };
   }
 
+  // A screenshot could miss an animation, so there may be none but on the words and the controls.
+  for (const kind of ["animationstart", "transitionrun"]) {
+    addEventListener(kind, ({ target }) => {
+      if (target.closest("header, footer, button, .who, .what, .floating-panel")) return;
+      faults.add(`a style sheet animates <${target.localName} class="${target.className}">`);
+    });
+  }
+
+  const boxOf = thing => thing.getBoundingClientRect().toJSON();
+
+  const boxOfWords = element => {
+    const words = document.createRange();
+    words.selectNodeContents(element);
+    return boxOf(words);
+  };
+
   const pixelsOf = canvas =>
     getImageData.call(canvas.getContext("2d"), 0, 0, canvas.width, canvas.height).data;
 
@@ -74,7 +90,14 @@
       await settle();
     },
 
-    // The canvas's own bytes, in base 64.
+    layout: () => ({
+      frame: boxOf(one(".frame")),
+      slid: one(".frame").scrollLeft,
+      words: all(".who, .what").map(boxOfWords),
+    }),
+
+    // What's on the canvas itself, in base 64.
+    png: () => one("canvas").toDataURL().split(",")[1],
     pixels: () => new Promise(resolve => {
       const reader = new FileReader();
       reader.onload = () => resolve(reader.result.split(",")[1]);
