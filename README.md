@@ -12,10 +12,10 @@ It's written in Stet, whose pages are experimental. It has only been tried in Ch
 
 Each visit tells a different story, unless the address has a seed, such as `?seed=7`. On a phone the wall slides sideways, and each day it slides by itself to that day's songs and singers. If your device asks for less motion, the page opens paused.
 
-    stet run --watch    # serves the page, and needs Node 22.15 or later
-    stet test           # needs Chromium
+    stet run --watch     # serves the page, and needs Node 22.15 or later
+    stet test --scripts  # needs Chromium, and Python 3.10 or later
     stet prove
-    stet release        # writes the site to site/dist
+    stet release         # writes the site to site/dist
 
 ## Its rules
 
@@ -34,7 +34,13 @@ It's also proved that a day's ribbons hold just the songs that were recorded on 
 
 **Tiles stay put.** The wall is laid once, and its type gives no way to edit it. The bird's tail, the truck, the mist and the moon are all recolorings, and you can see the outline of an absent bird in the grout. Words and buttons are ordinary HTML.
 
-It's proved that no two tiles overlap, and that recoloring changes the picture only inside tiles that were given a new color. If it's told truly what was showing, it leaves every tile in its color, pixel for pixel as on a fresh wall. The compiler lets no file but `canvas.stet` draw on a canvas. That this file keeps track of what's showing, and draws nothing else, is only tested, on a lattice of some 4,000 pixels, which a mark the size of a tile can slip through. Nothing checks that the markup and the style sheets don't cover, blur or move the canvas.
+It's proved that no two tiles overlap, and that recoloring changes the picture only inside tiles that were given a new color. If it's told truly what was showing, it leaves every tile in its color, pixel for pixel as on a fresh wall. The compiler lets no file but `canvas.stet` draw on a canvas. The rest of the rule is only tested:
+
+- `test/recoloring.py` opens the built page in four windows, and looks at twelve moments in all, which include night, mist, rain and a stack. The canvas may only be handed a whole image, and each of its 2.3 million pixels has to show its own tile's one color. A screenshot has to match that of the same canvas with no styles, so nothing may cover, blur, tint or move it. Styles may animate only words and controls.
+- `styles.tests` reads both style sheets. A rule that names the canvas, the wall or a layer over it may only size and place it, whichever window it's for.
+- `canvas.tests` checks that the colors are the right ones after many recolorings, on a lattice of some 4,000 pixels.
+
+The check stops there. It misses a mark that's made only at some other moment, and a style for some other window that reaches the wall by another name, or from a third sheet. The screenshots leave out the frame's edge and corners, and the words of a stack's labels, and are taken with no tooltip or focus ring on the wall. To allow for Chromium's rounding, they let up to 2% of the wall differ by up to 16 levels in 255.
 
 The proofs are about calls that return, so they don't show that the page never panics. Indexes and sums that aren't proved safe are checked as it runs.
 
