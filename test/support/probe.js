@@ -68,11 +68,18 @@
     one("input").dispatchEvent(new Event("input", { bubbles: true }));
   };
 
+  // It goes by the average, since there are stars.
+  const isSkyDark = () => {
+    const sky = getImageData.call(one("canvas").getContext("2d"), 1000, 100, 200, 20).data;
+    const greens = sky.filter((_, i) => i % 4 == 1);
+    return greens.reduce((sum, level) => sum + level) / greens.length < 60;
+  };
+
   // These come in this order, and each leaves the story paused.
   const scenes = {
     "the opening": () => playUntil("Play", () => true),
-    "a moonlit night": () => playUntil("Hurry", () => !one(".song")),
-    "a misty dawn": () => playUntil("Play", () => all(".song").length > 1),
+    "a moonlit night": () => playUntil("Hurry", isSkyDark),
+    "a misty dawn": () => playUntil("Play", () => all(".song").length > 1 && !isSkyDark()),
     "a wet winter": () => skipTo(10),
     "year 30": () => skipTo(33),
     "a stack": () => {
