@@ -56,3 +56,34 @@ test "the song is still handed down after a thousand years" {
   chronicle = told_through(7, 1003)
   expect songs_by(chronicle, birds.elder(1003), 1003) == 3
 }
+
+// Every sound but the whistle, with who sang it, what he copied and what he swapped. A telling is
+// named by its place in this list, so that it doesn't matter what lies between.
+fn without_whistle(chronicle: Chronicle) -> List<Text> {
+  var places = Map<Int, Int>(), lines = List<Text>()
+  for id, telling in chronicle.tellings {
+    if telling.song.sound.title == "whistle" { continue }
+    places[id] = lines.size
+    var line = "{telling.day} {telling.song.tiles.map(tone => tone.name).join(",")}"
+    if telling.retelling is some(told) { line.add(" {told.bird} {places[told.parent]}") }
+    if telling.retelling?.loan is some(loan) {
+      line.add(" {loan.beat} {places[loan.from]} {loan.from_beat}")
+    }
+
+    lines.push(line)
+  }
+
+  lines
+}
+
+fn fingerprint(lines: [Text]) -> u32 {
+  var hash: u32 = 0
+  for byte in lines.join("\n").bytes { hash = hash *% 31 +% u32(byte) }
+  hash
+}
+
+// Links have been shared, so these numbers must never change.
+test "a seed tells the story that it told before anyone could whistle" {
+  expect [0, 7, 999_999].map(seed => fingerprint(without_whistle(told_through(seed, 200))))
+    == [132_246_255, 1_184_908_376, 1_901_408_656]
+}
