@@ -14,9 +14,25 @@ pub table Perch | x: F32 | y: F32 | size: F32 | facing: F32 {
 
 const body_colors = [hex(0x7a5238), hex(0x96785c), hex(0xb3a28c), hex(0x867c78)]
 const neck_colors = [hex(0x7d6a5c), hex(0xa89684), hex(0xc08a5e)]
-const wing_colors = [hex(0xb8743f), hex(0x94502c), hex(0x6b3520)]
 const leg_color = hex(0x9a938c)
 pub const beak_color = hex(0xd6c9a8)
+
+// Each generation takes the next of these. None is green, which would be lost against the bank.
+table Wing | light: u32 | middle: u32 | dark: u32 {
+  chestnut | 0xb8743f   | 0x94502c    | 0x6b3520
+  blue     | 0x6aa6ee   | 0x3f76cc    | 0x28498f
+  gold     | 0xfbe26a   | 0xe6c032    | 0xb8901c
+  wine     | 0xc83a62   | 0x9c2048    | 0x661430
+  ivory    | 0xfdfaf0   | 0xe6e4dc    | 0xb8bcc0
+  charcoal | 0x484c5c   | 0x2c2f3c    | 0x181a24
+  teal     | 0x6ee6e6   | 0x36bcc8    | 0x208896
+}
+
+// `shade` goes from 0 at the wing's lightest feather to 1 at its darkest.
+pub fn wing_color(bird: Int, shade: F32) -> Rgb {
+  wing = Wing.all[bird % Wing.all.size]
+  ramp([hex(wing.light), hex(wing.middle), hex(wing.dark)], shade)
+}
 
 pub fn Perch.place(self, point: Vec2) -> Vec2 { vec2(@x, @y) + point * vec2(@facing, 1) * @size }
 
@@ -51,8 +67,8 @@ fn Perch.head(self) -> List<Piece> {
 
 fn Perch.wing(self) -> List<Piece> {
   spine = curve(vec2(146, -8), vec2(85, 32), vec2(8, 14))
-  @feathers(spine.band([14, 50, 54, 38, 6], @courses(5), 21), laid => {
-    ramp(wing_colors, laid.along * 0.6 + (1 - laid.across) * 0.5)
+  spine.band([14, 50, 54, 38, 6], @courses(5), 21).map(laid => {
+    @piece(laid.shape, :wing(self, laid.along * 0.6 + (1 - laid.across) * 0.5))
   })
 }
 

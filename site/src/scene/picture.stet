@@ -73,6 +73,9 @@ fn Picture.color(self, tile: Tile) -> Rgb {
     :leaf(color) => scenery.leaf(color, tile, @weather)
     :solid(color) => scenery.lit(color, tile, @weather)
     :plumage(perch, color) => @bird_color(tile, perch, color.opaque())
+    :wing(perch, shade) => {
+      @bird_color(tile, perch, lyrebird.wing_color(@pose(perch).bird, shade).opaque())
+    }
     :jaw(perch, is_open) => {
       is_shown = is_open == @pose(perch).is_singing
       @bird_color(tile, perch, lyrebird.beak_color.with_alpha(if is_shown { 1 } else { 0 }))

@@ -1,7 +1,11 @@
-import shading { white }
+import shading { rgb, white }
+import ../mosaic/color { hex }
+import ../rules/birds
 import ../rules/story { Story }
 import ./gully { Gully }
-import ./fixtures { brightness, moment_of, noon_of, shown_on, told_through, tone_shown_by }
+import ./fixtures {
+  brightness, difference, moment_of, noon_of, shown_on, told_through, tone_shown_by,
+}
 
 test "a tile that's flying past never changes a song that has landed" {
   var story = Story(7)
@@ -20,7 +24,7 @@ test "a tile that's flying past never changes a song that has landed" {
 }
 
 test "the young bird's tiles show the ground until he comes" {
-  tiles = Gully().tiles.filter(tile => tile.part is :plumage(:log, _))
+  tiles = Gully().tiles.filter(tile => tile.part is :plumage(:log, _) | :wing(:log, _))
   (before, after) = (noon_of(3), noon_of(4))
   expect tiles.size > 100
   expect tiles.all(tile => before.color(tile) == scenery.ground(tile, before.weather))
@@ -77,4 +81,40 @@ test "the crew's yellow is seen in its one autumn, and never again" {
   })
 
   expect yellow[0] > 100 and yellow[1] > 100 and yellow[2..] == [0, 0, 0]
+}
+
+// The average color of the wing on a perch.
+fn wing_seen(tiles: [Tile], perch: Perch, moment: Picture) -> Rgb {
+  colors = shown_on(tiles.filter(tile => tile.part is :wing(on, _) and on == perch), moment)
+  var total = rgb(0, 0, 0)
+  for color in colors { total += color }
+  total / F32(colors.size)
+}
+
+test "each bird's wing is plainly unlike his teacher's, and he keeps it from log to mound" {
+  set_time_limit(120s)
+  tiles = Gully().tiles
+  var first_seen: List<Rgb> = [wing_seen(tiles, :mound, noon_of(0))]
+  for day in 0..=70 {
+    noon = noon_of(day)
+    elder = wing_seen(tiles, :mound, noon)
+    expect difference(elder, first_seen[birds.elder(day)]) < 0.15
+    bird = birds.youngster(day) else continue
+    young = wing_seen(tiles, :log, noon)
+    if bird == first_seen.size { first_seen.push(young) }
+    expect difference(young, first_seen[bird]) < 0.15 and difference(young, elder) > 0.6
+  }
+
+  // Bracken isn't Wattle come back.
+  expect first_seen.size == 13 and difference(first_seen[2], first_seen[0]) > 0.6
+}
+
+test "Wattle's wing is still chestnut" {
+  expect [F32(0), 0.5, 1].map(shade => lyrebird.wing_color(0, shade))
+    == [hex(0xb8743f), hex(0x94502c), hex(0x6b3520)]
+}
+
+test "a bird who's leaving keeps his own wing, and the next comes with his" {
+  // The mound is empty at 18.9 seconds.
+  expect [F32(18.3), 19.4].map(at => moment_of(7, at).pose(:mound).bird) == [0, 1]
 }

@@ -11,6 +11,7 @@ pub type Part =
   | leaf(Rgb)
   | solid(Rgb)
   | plumage(perch: Perch, color: Rgb)
+  | wing(perch: Perch, shade: F32)
   | jaw(perch: Perch, is_open: Bool)
   | fan(perch: Perch, barb: Barb)
   | worksite(Spot)

@@ -9,8 +9,10 @@ import ./lyrebird { Perch }
 // his first day.
 const changeover: F32 = 0.93
 
-// The numbers go from 0 to 1. The tail trails at 0, stands up at a half, and is forward at 1.
+// `bird` says who it is, and the other numbers go from 0 to 1. The tail trails at 0, stands up at a
+// half, and is forward at 1.
 pub data Pose {
+  bird: Int = 0,
   presence: F32 = 0,
   tail_growth: F32 = 1,
   tail_lift: F32 = 0,
@@ -40,6 +42,7 @@ pub fn Pose.new(perch: Perch, chronicle: Chronicle, timetable: Timetable, second
   }
 
   Pose {
+    bird,
     presence: if is_staying { 1 } else { smoothstep(0, 1 - changeover, (hour - changeover).abs()) },
     tail_growth: min(0.7 + 0.1 * F32(birds_day - birds.arrival_day(bird)), 1),
     tail_lift: (awake + display) / 2,
