@@ -1,8 +1,9 @@
 // Turns a song into sound, one tile to a beat, so that what's heard is just what's seen.
 import math
 import shading { exp, fract, random, sign, sin, smoothstep }
-import ../rules/song { Song, Tone }
+import ../rules/song { Song, Sound, Tone }
 import ../rules/timetable { beats_a_second }
+import ../rules/whistle
 
 pub const sample_rate = 44_100
 const samples_a_beat = (F32(sample_rate) / beats_a_second).to_int_clamped()
@@ -30,6 +31,9 @@ fn voice(tone: Tone, seconds: F32, hiss: F32) -> F32 {
     :spray => bubble(659, seconds)
     :drop => 0.45 * wave(1568, seconds) * exp(-seconds * 55)
     :drizzle => (0.3 * wave(2349, seconds) + 0.08 * hiss) * exp(-seconds * 70)
+    :low => whistled(880, seconds, hiss)
+    :middle => whistled(1319, seconds, hiss)
+    :high => whistled(1760, seconds, hiss)
   }
 }
 
@@ -40,8 +44,15 @@ fn bubble(hertz: F32, seconds: F32) -> F32 {
   0.6 * wave(hertz * (1 + seconds * 2.5), seconds) * exp(-seconds * 24)
 }
 
+// A whistler slides up to the note, and there's some breath in it.
+fn whistled(hertz: F32, seconds: F32, hiss: F32) -> F32 {
+  0.36 * wave(hertz, seconds + 0.001 * exp(-seconds * 90)) + 0.025 * hiss
+}
+
 test "every tile is heard on its own beat, and every rest is silent" {
-  sung = Song(each(:jackhammer, :truck, :chainsaw, :creek, :rain))
+  tune = whistle.from_code("0-013200312010")?.tune else panic("it wasn't read")
+  sound = each(Sound.all)
+  sung = if sound == :whistle { Song.whistled(tune) } else { Song(sound) }
   heard = samples(sung.tiles)
   expect heard.size == sung.tiles.size * 3150
   for beat, tone in sung.tiles {

@@ -25,3 +25,10 @@ test "the last orange square stays" {
   expect song.count_from(:creek) == 12
   expect song.tiles[18] == :hammer
 }
+
+test "a whistle keeps the rests at its ends, and one violet tile" {
+  var song = Song.whistled(whistle.from_code("0-000010203000")?.tune else panic("it wasn't read"))
+  for beat in 0..12 { song = song.swapped(beat, :drop) else song }
+  expect song.tiles.map(tone => tone.name).join(" ")
+    == "rest rest rest rest drop rest drop rest high rest rest rest"
+}

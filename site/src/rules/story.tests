@@ -62,7 +62,7 @@ test "the song is still handed down after a thousand years" {
 fn without_whistle(chronicle: Chronicle) -> List<Text> {
   var places = Map<Int, Int>(), lines = List<Text>()
   for id, telling in chronicle.tellings {
-    if telling.song.sound.title == "whistle" { continue }
+    if telling.song.sound == :whistle { continue }
     places[id] = lines.size
     var line = "{telling.day} {telling.song.tiles.map(tone => tone.name).join(",")}"
     if telling.retelling is some(told) { line.add(" {told.bird} {places[told.parent]}") }

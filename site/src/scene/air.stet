@@ -16,6 +16,9 @@ pub table tone_code(tone: Tone) -> u32 {
   :spray   => 0x9af59a
   :drop    => 0x3f8cff
   :drizzle => 0x7cc0ff
+  :low     => 0x7430e0
+  :middle  => 0xb85cf5
+  :high    => 0xe2b8ff
 }
 
 // Tiles from the creek still ripple.

@@ -26,6 +26,12 @@ test "the creek's tiles ripple, in a wave that runs along the song" {
 }
 
 test "no other tile ripples" {
-  tone = each(Tone.rest, :hammer, :beep, :saw, :drop, :drizzle)
+  tone = each(Tone.rest, :hammer, :beep, :saw, :drop, :drizzle, :low, :middle, :high)
   expect over_three_seconds(tone, 3).all(color => color == hex(tone_code(tone)))
+}
+
+test "the whistle's notes are violets, and a higher one is lighter" {
+  notes = [Tone.low, :middle, :high].map(tone => hex(tone_code(tone)))
+  expect notes.all(color => color.b > color.r > color.g)
+  expect notes[0].g < notes[1].g < notes[2].g
 }

@@ -24,6 +24,7 @@ table home(sound: Sound) -> (Vec2, Cell) {
   :chainsaw   => (vec2(1305, 400), lane(51, 14))
   :creek      => (vec2(905, 890), lane(55, 52))
   :rain       => (vec2(1010, 0), lane(62, 7))
+  :whistle => (vec2(1010, 895), lane(54, 29))
 }
 
 fn lanes(perch: Perch) -> List<Cell> {
