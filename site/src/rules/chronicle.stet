@@ -3,6 +3,7 @@
 import ./birds
 import ./calendar
 import ./song { Song, Sound, differ_by_one_at_most, source_of }
+import ./whistle { Whistle }
 
 // The tile at `beat` is swapped for the one at `from_beat` in the telling numbered `from`.
 pub data Loan { beat: Int, from: Int, from_beat: Int }
@@ -10,10 +11,16 @@ pub data Loan { beat: Int, from: Int, from_beat: Int }
 // `parent` is the number of the telling that the bird is copying.
 pub data Retelling { bird: Int, parent: Int, loan: Loan? = none }
 
-// A telling with no `retelling` is the real thing: a machine, the creek or the rain.
+// A telling with no `retelling` is the real thing: a machine, the creek, the rain or the whistle.
 pub data Telling { day: Int, song: Song, retelling: Retelling? = none }
 
-pub type Refusal = out_of_order | crew_is_gone | never_heard | not_creek_or_rain | spoils_the_song
+pub type Refusal =
+  | out_of_order
+  | crew_is_gone
+  | second_whistle
+  | never_heard
+  | not_creek_or_rain
+  | spoils_the_song
 
 pub type Chronicle { pub readonly tellings: List<Telling> }
   claim every id in 0..@tellings.size { is_honest(@tellings, id) }
@@ -24,8 +31,14 @@ pub type Chronicle { pub readonly tellings: List<Telling> }
   claim every telling in @tellings {
     if telling.retelling?.loan is some(loan) { has_borrowed(@tellings, telling.song, loan) }
   }
-  // However often a song is retold, it never picks up a tile of another machine.
+  // However often a song is retold, it never picks up a tile of another machine, or of the whistle.
   claim every telling in @tellings { is_unmixed(telling.song) }
+  // The visitor whistles once at most.
+  claim @tellings.count(is_the_whistle_itself) <= 1
+
+fn is_the_whistle_itself(telling: Telling) -> Bool {
+  telling.song.sound == :whistle and telling.retelling is none
+}
 
 spec fn has_borrowed(tellings: [Telling], song: Song, loan: Loan) -> Bool {
   song.tiles.get(loan.beat) is some(tone)
@@ -44,19 +57,20 @@ spec fn is_unmixed(song: Song) -> Bool {
 spec fn is_honest(tellings: [Telling], id: Int) -> Bool {
   Telling { day, song, retelling } = tellings[id]
   Retelling { bird, parent, loan } = retelling
-    else return song == Song(song.sound)
+    else return song == song.original()
       and (not song.sound.is_machine or calendar.is_crew_here(day))
 
   birds.is_in_gully(bird, day)
     and heard_before(tellings, bird, parent, id)
     and song.sound == tellings[parent].song.sound
+    and song.tune == tellings[parent].song.tune
     and differ_by_one_at_most(song.tiles, tellings[parent].song.tiles)
     and every beat in 0..song.tiles.size {
       song.tiles[beat] == tellings[parent].song.tiles[beat]
         or (loan is some(lent)
           and lent.beat == beat
           and heard_before(tellings, bird, lent.from, id)
-          and not tellings[lent.from].song.sound.is_machine
+          and tellings[lent.from].song.sound is :creek | :rain
           and tellings[lent.from].retelling is none
           and tellings[lent.from].song.tiles.get(lent.from_beat) == song.tiles[beat])
     }
@@ -71,6 +85,7 @@ pub fn Chronicle.new() -> Chronicle { Chronicle { tellings: [] } }
 
 // A machine, the creek or the rain makes its own sound.
 pub fn Chronicle.ring_out(edit self, day: Int, sound: Sound) {
+  require sound != :whistle
   spec is_there = not sound.is_machine or calendar.is_crew_here(day)
   claim succeeds == (is_there and ends_by(old @tellings, day))
   claim if fails {
@@ -82,6 +97,20 @@ pub fn Chronicle.ring_out(edit self, day: Int, sound: Sound) {
   if @is_past(day) { fail Refusal.out_of_order }
   if sound.is_machine and not calendar.is_crew_here(day) { fail Refusal.crew_is_gone }
   @tellings.push(Telling { day, song: Song(sound) })
+}
+
+pub fn Chronicle.hear_whistle(edit self, whistled: Whistle) {
+  spec is_first = every telling in old @tellings { not is_the_whistle_itself(telling) }
+  claim succeeds == (is_first and ends_by(old @tellings, whistled.day))
+  claim if fails {
+    identical(self, old self)
+  } else {
+    @tellings == old @tellings + [Telling { day: whistled.day, song: Song.whistled(whistled.tune) }]
+  }
+
+  if @is_past(whistled.day) { fail Refusal.out_of_order }
+  if @tellings.any(is_the_whistle_itself) { fail Refusal.second_whistle }
+  @tellings.push(Telling { day: whistled.day, song: Song.whistled(whistled.tune) })
 }
 
 pub fn Chronicle.retell(edit self, day: Int, retelling: Retelling) {
@@ -101,7 +130,7 @@ pub fn Chronicle.retell(edit self, day: Int, retelling: Retelling) {
   var song = @recall(retelling.bird, retelling.parent).song
   if retelling.loan is some(loan) {
     lender = @recall(retelling.bird, loan.from)
-    if lender.song.sound.is_machine or lender.retelling is not none {
+    if not lender.song.sound.is_water or lender.retelling is not none {
       fail Refusal.not_creek_or_rain
     }
 

@@ -1,4 +1,4 @@
-// Traces a song back to the machine.
+// Traces a song back to the machine, or to the whistle.
 import ./chronicle { Chronicle, Telling }
 import ./song { Song, differ_by_one_at_most, have_same_rhythm }
 
@@ -14,7 +14,7 @@ pub fn trace_back(chronicle: Chronicle, id: Int) -> List<Version> {
   claim result.size > 0 and result[0].last == id
   claim result.last() is some(root)
     and told[root.first].retelling is none
-    and told[root.last].song == Song(told[id].song.sound)
+    and told[root.last].song == told[id].song.original()
 
   claim every version in result { is_version_of(told, version, told[id].song) }
   claim every i in 1..result.size { was_copied_from(told, result[i - 1], result[i]) }
@@ -56,6 +56,7 @@ spec fn is_version_of(told: [Telling], version: Version, song: Song) -> Bool {
   0 <= version.first <= version.last < told.size
     and told[version.first].song == told[version.last].song
     and told[version.last].song.sound == song.sound
+    and told[version.last].song.tune == song.tune
     and have_same_rhythm(told[version.last].song.tiles, song.tiles)
 }
 
