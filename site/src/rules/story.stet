@@ -6,6 +6,7 @@ import ./birds
 import ./calendar { Season }
 import ./chronicle { Chronicle, Loan, Refusal, Retelling, Telling, ends_by, may_borrow }
 import ./song { Song, Sound, source_of }
+import ./whistle { Whistle }
 
 const rain_chance = 0.35
 const whim_chance = 0.18
@@ -13,13 +14,28 @@ const whim_chance = 0.18
 // The jackhammer takes only this many tiles from the rain, so that it ends up green.
 const most_rain_in_jackhammer = 2
 
-// The same seed always tells the same story, however far ahead it's told at a time.
-pub type Story { seed: Int, pub readonly days: Int, pub readonly chronicle: Chronicle }
+// The whistle is down to one violet tile this many years on, if not a little sooner.
+const years_to_wear_whistle = 25
+
+// The same seed and whistle always tell the same story, however far ahead it's told at a time.
+pub type Story {
+  pub readonly seed: Int,
+  pub readonly whistled: Whistle?,
+  pub readonly days: Int,
+  pub readonly chronicle: Chronicle,
+}
   claim is_ready_for(@chronicle.tellings, @days)
 
-pub fn Story.new(seed: Int) -> Story {
-  var story = Story { seed, days: 0, chronicle: Chronicle() }
-  story.tell_through(0)
+pub fn Story.new(seed: Int, whistled: Whistle? = none) -> Story {
+  var story = Story { seed, whistled, days: 0, chronicle: Chronicle() }
+  story.tell_through(whistled?.day else 0)
+  story
+}
+
+// The same days are told again from the start, so nothing is left of an earlier whistle.
+pub fn Story.retold_with(self, whistled: Whistle?) -> Story {
+  var story = Story(@seed, whistled: whistled)
+  story.tell_through(@days - 1)
   story
 }
 
@@ -31,8 +47,9 @@ pub fn Story.tell_through(edit self, last_day: Int) {
   claim (old @chronicle.tellings).is_prefix_of(@chronicle.tellings)
 
   while @days <= last_day {
-    var rng = random.stream(@seed, @days)
-    tell_day(edit @chronicle, @days, edit rng) catch refusal {
+    // The whistle has its own random numbers, so that it leaves every other song as it was.
+    var rng = random.stream(@seed, @days), whistle_rng = random.stream(@seed, -1 - @days)
+    tell_day(edit @chronicle, @days, @whistled, edit rng, edit whistle_rng) catch refusal {
       panic("the story broke a rule: {refusal.name}")
     }
 
@@ -40,7 +57,13 @@ pub fn Story.tell_through(edit self, last_day: Int) {
   }
 }
 
-fn tell_day(edit chronicle: Chronicle, day: Int, edit rng: Rng) {
+fn tell_day(
+  edit chronicle: Chronicle,
+  day: Int,
+  whistled: Whistle?,
+  edit rng: Rng,
+  edit whistle_rng: Rng,
+) {
   proved require is_ready_for(chronicle.tellings, day)
   claim succeeds and is_ready_for(chronicle.tellings, day + 1)
   claim (old chronicle.tellings).is_prefix_of(chronicle.tellings)
@@ -49,15 +72,26 @@ fn tell_day(edit chronicle: Chronicle, day: Int, edit rng: Rng) {
   if not calendar.is_crew_here(day) and rng.chance(rain_chance) { chronicle.ring_out(day, :rain) }
 
   // On the first morning, he has yet to hear the machines.
-  if day > 0 { tell_dawn(edit chronicle, day, edit rng) }
+  if day > 0 {
+    tell_dawn(edit chronicle, day, whistled, edit rng, edit whistle_rng)
+  }
+
   if calendar.is_crew_here(day) {
     for sound in Sound.all {
       if sound.is_machine { chronicle.ring_out(day, sound) }
     }
   }
+
+  if whistled is some(today) and today.day == day { chronicle.hear_whistle(today) }
 }
 
-fn tell_dawn(edit chronicle: Chronicle, day: Int, edit rng: Rng) {
+fn tell_dawn(
+  edit chronicle: Chronicle,
+  day: Int,
+  whistled: Whistle?,
+  edit rng: Rng,
+  edit whistle_rng: Rng,
+) {
   proved require 0 < day < chronicle.tellings.size and is_ready_for(chronicle.tellings, day)
   claim succeeds and ends_by(chronicle.tellings, day) and is_ready_for(chronicle.tellings, day + 1)
   claim (old chronicle.tellings).is_prefix_of(chronicle.tellings)
@@ -69,12 +103,16 @@ fn tell_dawn(edit chronicle: Chronicle, day: Int, edit rng: Rng) {
     rehearse(edit chronicle, day, birds.elder(day), sound, edit rng)
   }
 
+  rehearse_whistle(edit chronicle, day, birds.elder(day), whistled, edit whistle_rng)
+
   // A young bird only listens on his first day. Then he tries the start of what he hears.
   youngster = birds.youngster(day) else return
   if day == birds.arrival_day(youngster) { return }
   for sound in sounds[..min(2, sounds.size - 1)] {
     rehearse(edit chronicle, day, youngster, sound, edit rng)
   }
+
+  rehearse_whistle(edit chronicle, day, youngster, whistled, edit whistle_rng)
 }
 
 fn repertoire(season: Season) -> List<Sound> {
@@ -91,6 +129,12 @@ fn repertoire(season: Season) -> List<Sound> {
 }
 
 // A bird copies the latest version that he has heard, but takes no lessons from a younger bird.
+fn latest_lesson(chronicle: Chronicle, bird: Int, sound: Sound) -> Int {
+  chronicle.tellings.find_last_where(telling => {
+    telling.song.sound == sound and (telling.retelling?.bird else bird) <= bird
+  }) else fail Refusal.never_heard
+}
+
 fn rehearse(edit chronicle: Chronicle, day: Int, bird: Int, sound: Sound, edit rng: Rng) {
   proved require ends_by(chronicle.tellings, day) and birds.is_in_gully(bird, day)
   proved require has_lesson(chronicle.tellings, bird, sound, birds.arrival_day(bird))
@@ -101,10 +145,7 @@ fn rehearse(edit chronicle: Chronicle, day: Int, bird: Int, sound: Sound, edit r
     and sung.song.sound == sound
     and sung.retelling?.bird == bird
 
-  parent = chronicle.tellings.find_last_where(telling => {
-    telling.song.sound == sound and (telling.retelling?.bird else bird) <= bird
-  }) else fail Refusal.never_heard
-
+  parent = latest_lesson(chronicle, bird, sound)
   heard = chronicle.tellings[parent].song
 
   // While the machines are there to correct him, he gets them right.
@@ -113,6 +154,33 @@ fn rehearse(edit chronicle: Chronicle, day: Int, bird: Int, sound: Sound, edit r
   loan = if swaps { borrow(chronicle, day, heard, edit rng) } else { none }
 
   chronicle.retell(day, Retelling { bird, parent, loan })
+}
+
+// The very first copy is exact. After that he keeps to `most_violet`, or is one swap ahead of it.
+fn rehearse_whistle(
+  edit chronicle: Chronicle,
+  day: Int,
+  bird: Int,
+  whistled: Whistle?,
+  edit rng: Rng,
+) {
+  original = whistled else return
+  if day <= original.day { return }
+  parent = latest_lesson(chronicle, bird, :whistle)
+  heard = chronicle.tellings[parent]
+  surplus = heard.song.count_from(:whistle) - most_violet(original, day)
+  is_restless = surplus > 0 or (surplus == 0 and rng.chance(whim_chance))
+  swaps = is_restless and heard.retelling is not none
+  loan = if swaps { borrow(chronicle, day, heard.song, edit rng) } else { none }
+
+  chronicle.retell(day, Retelling { bird, parent, loan })
+}
+
+// Violet wears away evenly over the years, so a short tune lasts as long as a full one.
+fn most_violet(original: Whistle, day: Int) -> Int {
+  notes = original.tune.count(beat => beat != :rest)
+  years = min(calendar.year(day) - calendar.year(original.day), years_to_wear_whistle)
+  notes - (notes - 1) * years / years_to_wear_whistle
 }
 
 // How many times running a song can be retold unchanged. Orange squares wear away fastest.
@@ -144,7 +212,7 @@ fn borrow(chronicle: Chronicle, day: Int, song: Song, edit rng: Rng) -> Loan {
   Loan { beat, from, from_beat: offered.find(tone) else panic("the tone wasn't offered") }
 }
 
-// The machine's own tiles wear away first.
+// The machine's own tiles wear away first, and so do the whistle's.
 fn loosest_beats(song: Song) -> List<Int> {
   claim every beat in result { song.can_swap(beat) }
 

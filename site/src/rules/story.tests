@@ -1,7 +1,9 @@
+import ./whistle { Beat, Tune }
+
 const year_thirty = 33
 
-fn told_through(seed: Int, day: Int) -> Chronicle {
-  var story = Story(seed)
+fn told_through(seed: Int, day: Int, whistled: Whistle? = none) -> Chronicle {
+  var story = Story(seed, whistled: whistled)
   story.tell_through(day)
   story.chronicle
 }
@@ -86,4 +88,130 @@ fn fingerprint(lines: [Text]) -> u32 {
 test "a seed tells the story that it told before anyone could whistle" {
   expect [0, 7, 999_999].map(seed => fingerprint(without_whistle(told_through(seed, 200))))
     == [132_246_255, 1_184_908_376, 1_901_408_656]
+}
+
+// A tune of so many notes, which fall on any beats.
+fn any_whistle(edit rng: Rng, day: Int, notes: Int) -> Whistle {
+  var digits = List.filled_by(12, beat => if beat < notes { "{rng.between(1, 3)}" } else { "0" })
+  rng.shuffle(edit digits)
+  whistle.from_code("{day}-{digits.join("")}") else panic("it wasn't read")
+}
+
+// The seasons and the birds come round every twelve days, so these days are of every kind.
+fn whistle_for(seed: Int) -> Whistle {
+  var rng = random.new(seed)
+  (day, notes) = (rng.between(0, 20), rng.between(3, 12))
+  any_whistle(edit rng, day, notes)
+}
+
+test "a whistle changes no other song, swap or rain" (seed: u32, tune: u32) {
+  expect without_whistle(told_through(seed, 60, whistled: whistle_for(tune)))
+    == without_whistle(told_through(seed, 60))
+}
+
+test "the same seed and whistle tell the same story, whatever was whistled before" (
+  seed: u32,
+  tunes: List<u32?>,
+  last: u32?,
+) {
+  var story = Story(seed)
+  for tune in tunes[..min(tunes.size, 4)] {
+    story.tell_through(story.days + 2)
+    story = story.retold_with(tune.map(number => whistle_for(number)))
+  }
+
+  (told, whistled) = (story.days, last.map(number => whistle_for(number)))
+  story = story.retold_with(whistled)
+  expect story.days >= told
+  expect story.chronicle == told_through(seed, story.days - 1, whistled: whistled)
+}
+
+// A plain model of who makes each of a day's sounds, leaving out the water.
+fn expected_order(whistle_day: Int, day: Int) -> List<Text> {
+  (elder, songs) = (birds.elder(day), [2, 3, 6, 3][day % 4])
+  var order = List<Text>()
+  if day > 0 { order += List.filled(songs, "{elder} machine") }
+  if day > whistle_day { order.push("{elder} whistle") }
+  if birds.youngster(day) is some(young) and birds.youngster(day - 1) == young {
+    order += List.filled(if songs == 2 { 1 } else { 2 }, "{young} machine")
+    if day > whistle_day { order.push("{young} whistle") }
+  }
+
+  if day < 2 { order += List.filled(3, "real machine") }
+  if day == whistle_day { order.push("real whistle") }
+  order
+}
+
+test "the whistle ends its day, and then each bird sings it once a day, after his machines" {
+  var rng = random.new(1)
+  whistle_day = each(0..21)
+  chronicle = told_through(whistle_day, 40, whistled: any_whistle(edit rng, whistle_day, 7))
+  for day in 0..=40 {
+    heard = chronicle.ids_on(day).map(id => chronicle.tellings[id])
+    order = heard[heard.count(told => told.song.sound.is_water)..].map(told => {
+      who = told.retelling.map(copied => "{copied.bird}") else "real"
+      "{who} {if told.song.sound.is_machine { "machine" } else { told.song.sound.title }}"
+    })
+
+    expect order == expected_order(whistle_day, day)
+  }
+}
+
+test "the first copy is exact, and a young bird copies that morning's version" (seed: u32) {
+  whistled = whistle_for(seed)
+  tellings = told_through(seed, 60, whistled: whistled).tellings
+  whistles = tellings.filter(told => told.song.sound == :whistle)
+  expect whistles[1].song.tiles == whistled.tune.map(beat => beat.tone)
+  for told in whistles[1..] {
+    Retelling { bird, parent, .. } = told.retelling else panic("the visitor whistled again")
+    lesson = tellings[parent]
+    if bird == birds.elder(told.day) {
+      expect lesson.day == told.day - 1 and (lesson.retelling?.bird else bird) == bird
+    } else {
+      expect lesson.day == told.day and lesson.retelling?.bird == bird - 1
+    }
+  }
+}
+
+fn expect_gradual_wear(seed: Int, whistled: Whistle) {
+  notes = whistled.tune.count(beat => beat != :rest)
+  tellings = told_through(seed, whistled.day + 60, whistled: whistled).tellings
+  for told in tellings.filter(told => told.song.sound == :whistle) {
+    Retelling { bird, parent, loan } = told.retelling else continue
+    (violet, before) = (told.song.count_from(:whistle), tellings[parent].song.count_from(:whistle))
+    expect told.song.tiles.map(tone => tone == :rest) == whistled.tune.map(beat => beat == :rest)
+    expect violet + told.song.count_from(:creek) + told.song.count_from(:rain) == notes
+    expect violet == (if loan is none { before } else { max(before - 1, 1) })
+    if bird != birds.elder(told.day) { continue }
+
+    years = calendar.year(told.day) - calendar.year(whistled.day)
+    if years <= 5 { expect violet * 2 > notes }
+    if years <= 12 { expect violet > 1 }
+    if years >= 20 { expect violet < notes }
+    if years >= 30 { expect violet == 1 }
+  }
+}
+
+test "violet goes first: over half is left five years on, and one tile thirty years on" {
+  set_time_limit(120s)
+  (day, notes) = (each(0..21), each(3..13))
+  for seed in 0..10 {
+    var rng = random.new(seed)
+    expect_gradual_wear(seed * 1000 + day * 20 + notes, any_whistle(edit rng, day, notes))
+  }
+}
+
+test "a whistle on the last day that takes one wears away like any other" (seed: u8) {
+  set_time_limit(120s)
+  var rng = random.new(seed)
+  expect_gradual_wear(seed, any_whistle(edit rng, 999, 3 + seed % 10))
+}
+
+test "the whistle is swapped only now and then, and takes from both the creek and the rain" {
+  var rng = random.new(1)
+  tellings = told_through(each(0..10), 100, whistled: any_whistle(edit rng, 5, 12)).tellings
+  copies = tellings.filter(told => told.song.sound == :whistle).filter_map(told => told.retelling)
+  lenders = copies.filter_map(told => told.loan).map(loan => tellings[loan.from].song.sound)
+  expect 11 < lenders.size < copies.size / 2
+  expect lenders.has(:creek) and lenders.has(:rain)
 }
