@@ -8,7 +8,7 @@ pub const beats_a_second: F32 = 14
 // These are all in seconds.
 const first_light: F32 = 2
 const birds_turn: F32 = 1.5
-const machines_turn: F32 = 2
+const originals_turn: F32 = 2
 const settling: F32 = 2.5
 const rest_of_day: F32 = 8
 const rest_of_working_day: F32 = 12
@@ -26,11 +26,11 @@ pub fn Timetable.new(chronicle: Chronicle, day: Int) -> Timetable {
   var cues = List<Cue>(), next = first_light
   for id in chronicle.ids_on(day) {
     telling = chronicle.tellings[id]
-    if telling.song.sound.is_machine {
-      cues.push(Cue { id, start: next })
-      next += if telling.retelling is none { machines_turn } else { birds_turn }
-    } else {
+    if telling.song.sound.is_water {
       cues.push(Cue { id, start: 0 })
+    } else {
+      cues.push(Cue { id, start: next })
+      next += if telling.retelling is none { originals_turn } else { birds_turn }
     }
   }
 

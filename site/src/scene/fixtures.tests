@@ -6,6 +6,7 @@ import ../rules/chronicle { Chronicle }
 import ../rules/song { Tone }
 import ../rules/story { Story }
 import ../rules/timetable { Timetable }
+import ../rules/whistle { Whistle }
 import ./air { Air, ink, tone_code }
 import ./gully { Tile }
 import ./picture { Picture }
@@ -14,14 +15,21 @@ import ./ribbon { Ribbon }
 // The page tests open the story with this seed.
 pub const usual_seed = 7
 
-pub fn told_through(day: Int, seed: Int = usual_seed) -> Chronicle {
-  var story = Story(seed)
+// It has seven notes, and rests at beats 2, 5, 6, 10 and 12.
+pub const usual_tune = "103200312010"
+
+pub fn whistle_on(day: Int, tune: Str = usual_tune) -> Whistle {
+  whistle.from_code("{day}-{tune}") else panic("it wasn't read")
+}
+
+pub fn told_through(day: Int, seed: Int = usual_seed, whistled: Whistle? = none) -> Chronicle {
+  var story = Story(seed, whistled: whistled)
   story.tell_through(day)
   story.chronicle
 }
 
-pub fn noon_of(day: Int, clock: F32 = 0) -> Picture {
-  told = told_through(day)
+pub fn noon_of(day: Int, clock: F32 = 0, whistled: Whistle? = none) -> Picture {
+  told = told_through(day, whistled: whistled)
   today = Timetable(told, day)
   Picture(told, today, today.noon, clock)
 }

@@ -4,7 +4,7 @@ import ../rules/birds
 import ../rules/story { Story }
 import ./gully { Gully }
 import ./fixtures {
-  brightness, difference, moment_of, noon_of, shown_on, told_through, tone_shown_by,
+  brightness, difference, moment_of, noon_of, shown_on, told_through, tone_shown_by, whistle_on,
 }
 
 test "a tile that's flying past never changes a song that has landed" {
@@ -41,7 +41,7 @@ test "rain is seen on just the days when it's heard" {
 test "from noon until night, all of a day's songs are on the wall, tile for tile" {
   set_time_limit(120s)
   tile_in = Map.of(Gully().tiles, tile => (tile.cell, tile))
-  told = told_through(40)
+  told = told_through(40, whistled: each(none, some(0), some(5)).map(day => whistle_on(day)))
   for day in 0..=40 {
     today = Timetable(told, day)
     sung = told.tellings.filter(telling => telling.day == day)

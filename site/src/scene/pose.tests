@@ -1,7 +1,7 @@
 import ../rules/chronicle { Retelling, Telling }
 import ../rules/story { Story }
 import ../rules/timetable { beats_a_second }
-import ./fixtures { told_through }
+import ./fixtures { told_through, whistle_on }
 
 fn pose_at(perch: Perch, day: Int, seconds: F32) -> Pose {
   var story = Story(1)
@@ -53,8 +53,11 @@ fn is_seen_throughout(told: Chronicle, bird: Int, id: Int) -> Bool {
   beats.all(seconds => Pose(perch, told, timetable, seconds).presence == 1)
 }
 
-test "a bird is on the wall for all that he sings, copies or borrows from" (seed: u32) {
-  told = told_through(40, seed: seed)
+test "a bird is on the wall for all that he sings, copies or borrows from" (
+  seed: u32,
+  whistle_day: u8?,
+) {
+  told = told_through(40, seed: seed, whistled: whistle_day.map(day => whistle_on(day % 21)))
   for id, telling in told.tellings {
     Retelling { bird, parent, loan } = telling.retelling else continue
     expect is_seen_throughout(told, bird, id) and is_seen_throughout(told, bird, parent)

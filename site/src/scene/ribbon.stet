@@ -24,13 +24,21 @@ table home(sound: Sound) -> (Vec2, Cell) {
   :chainsaw   => (vec2(1305, 400), lane(51, 14))
   :creek      => (vec2(905, 890), lane(55, 52))
   :rain       => (vec2(1010, 0), lane(62, 7))
-  :whistle => (vec2(1010, 895), lane(54, 29))
+  :whistle    => (vec2(1010, 895), whistle_lane(:mound))
 }
 
 fn lanes(perch: Perch) -> List<Cell> {
   match perch {
     :mound => [lane(51, 34), lane(49, 24), lane(35, 19), lane(61, 19), lane(41, 13), lane(68, 14)]
     :log => [lane(61, 39), lane(56, 44)]
+  }
+}
+
+// The visitor borrows the elder's, since no bird sings the whistle on its own day.
+fn whistle_lane(perch: Perch) -> Cell {
+  match perch {
+    :mound => lane(54, 29)
+    :log => lane(69, 49)
   }
 }
 
@@ -45,7 +53,10 @@ pub fn ribbons_for(chronicle: Chronicle, timetable: Timetable) -> List<Ribbon> {
     (source, first_cell) = if telling.retelling?.bird is some(bird) {
       perch: Perch = if bird == birds.elder(telling.day) { :mound } else { :log }
       sung = ribbons.count(earlier => earlier.telling.retelling?.bird == bird)
-      (perch.beak(), lanes(perch)[sung])
+      (
+        perch.beak(),
+        if telling.song.sound == :whistle { whistle_lane(perch) } else { lanes(perch)[sung] },
+      )
     } else {
       home(telling.song.sound)
     }
@@ -60,7 +71,7 @@ pub fn ribbons_for(chronicle: Chronicle, timetable: Timetable) -> List<Ribbon> {
 pub fn strength(hour: F32) -> F32 { smoothstep(0.97, 0.87, hour) }
 
 fn Ribbon.flight_seconds(self) -> F32 {
-  if @telling.song.sound.is_machine { 1.2 } else { 0.4 }
+  if @telling.song.sound.is_water { 0.4 } else { 1.2 }
 }
 
 fn Ribbon.sounds_at(self, beat: Int) -> F32 { @start + F32(beat) / beats_a_second }

@@ -1,5 +1,5 @@
 import ../rules/story { Story }
-import ./fixtures { moment_of, seen_in_flight, tone_shown_by }
+import ./fixtures { moment_of, noon_of, seen_in_flight, told_through, tone_shown_by, whistle_on }
 import ./gully { Gully }
 
 fn ribbons_on(seed: Int, day: Int) -> List<Ribbon> {
@@ -12,12 +12,10 @@ fn cells(ribbon: Ribbon) -> List<Cell> {
   List.filled_by(ribbon.telling.song.tiles.size, beat => ribbon.lane.moved(beat, 0))
 }
 
-test "a day's ribbons keep clear of each other, and have all landed by noon" (seed: u32, day: u8) {
-  var story = Story(seed)
-  story.tell_through(day)
-  timetable = Timetable(story.chronicle, day)
+fn expect_clear_and_landed(told: Chronicle, day: Int) {
+  timetable = Timetable(told, day)
   var taken = Set<Cell>()
-  for ribbon in ribbons_for(story.chronicle, timetable) {
+  for ribbon in ribbons_for(told, timetable) {
     expect ribbon.flown(ribbon.telling.song.tiles.size - 1, timetable.noon) >= 1
     for cell in cells(ribbon) {
       for down in -1..=2 {
@@ -28,11 +26,38 @@ test "a day's ribbons keep clear of each other, and have all landed by noon" (se
   }
 }
 
+test "a day's ribbons keep clear of each other, and have all landed by noon" (seed: u32, day: u8) {
+  expect_clear_and_landed(told_through(day, seed: seed), day)
+}
+
+test "so do they with a whistle, which moves no other ribbon" {
+  (whistle_day, seed) = (each(0..21), each(0..4))
+  plain = told_through(40, seed: seed)
+  told = told_through(40, seed: seed, whistled: whistle_on(whistle_day))
+  for day in 0..=40 {
+    expect_clear_and_landed(told, day)
+    others =
+      ribbons_for(told, Timetable(told, day)).filter(sung => sung.telling.song.sound != :whistle)
+    expect others.map(sung => sung.lane)
+      == ribbons_for(plain, Timetable(plain, day)).map(sung => sung.lane)
+  }
+}
+
+test "the whistle itself rises from the wall's bottom edge" {
+  whistled = noon_of(5, whistled: whistle_on(5)).ribbons.last() else panic("the day is silent")
+  rows = List.filled_by(12, tick => {
+    whistled.fliers([], whistled.start + F32(tick) / 10)[0].cell.row
+  })
+
+  expect rows[0] == grid.rows - 1 and rows.reversed() == rows.sorted() and rows[11] < 32
+}
+
 test "each beat of a ribbon comes to rest on exactly one tile of the wall" {
   var tiles_in = Map<Cell, Int>()
   for tile in Gully().tiles { tiles_in.get_or_insert(tile.cell, 0) += 1 }
   ribbons = List.filled_by(14, day => day).flat_map(day => ribbons_on(1, day))
-  expect Set.of(ribbons.map(ribbon => ribbon.lane)).size == 13
+    + [0, 5].flat_map(day => noon_of(day, whistled: whistle_on(0)).ribbons)
+  expect Set.of(ribbons.map(ribbon => ribbon.lane)).size == 15
   for cell in ribbons.flat_map(cells) { expect tiles_in.get(cell) == 1 }
 }
 

@@ -1,7 +1,7 @@
 import shading { white }
 import ../rules/song { Tone }
 import ../rules/timetable { Timetable }
-import ./fixtures { line_of, told_through, tone_shown_by }
+import ./fixtures { line_of, told_through, tone_shown_by, whistle_on }
 import ./gully { Gully }
 
 test "every page has the song and the machine, and the pages show each ancestor once, in order" {
@@ -40,7 +40,12 @@ test "each beat of a stack lies on exactly one tile of the wall" {
 fn rows_shown(shown: Stack, sounding: Int? = none) -> List<List<Tone?>> {
   var tints = Air()
   shown.lay(edit tints, opening_seconds, sounding)
-  margin = if shown.beats == 19 { 50 } else { 54 }
+  margin = match shown.beats {
+    19 => 50
+    12 => 53
+    else => 54
+  }
+
   rows = List.filled_by(grid.rows, row => {
     List.filled_by(
       shown.beats + 2,
@@ -72,6 +77,15 @@ test "any song's ancestors are drawn straight beneath it, on every page" (seed: 
   set_time_limit(120s)
   told = told_through(day, seed: seed)
   for sung in ribbon.ribbons_for(told, Timetable(told, day)) { expect_every_page_drawn(told, sung) }
+}
+
+test "so are a whistle's" (seed: u32, whistle_day: u8, days_on: u8) {
+  set_time_limit(120s)
+  day = Int(whistle_day) + days_on
+  told = told_through(day, seed: seed, whistled: whistle_on(whistle_day))
+  for sung in ribbon.ribbons_for(told, Timetable(told, day)) {
+    if sung.telling.song.sound == :whistle { expect_every_page_drawn(told, sung) }
+  }
 }
 
 test "a jackhammer's ancestors are still all drawn after two centuries" {
