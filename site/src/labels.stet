@@ -17,7 +17,8 @@ pub fn summary(chronicle: Chronicle, id: Int) -> Text {
   times = (versions.sum(version => version.times) - 1).with_noun("retelling", "retellings")
   singers = Set.of(retellings.map(told => told.bird)).size.with_noun("bird", "birds")
   swaps = retellings.count(told => told.loan is not none).with_noun("swap", "swaps")
-  "{times}, {singers} and {swaps} away from the machine."
+  origin = if chronicle.tellings[id].song.sound == :whistle { "whistle" } else { "machine" }
+  "{times}, {singers} and {swaps} away from the {origin}."
 }
 
 pub fn who_and_when(chronicle: Chronicle, version: Version) -> Text {
@@ -25,6 +26,7 @@ pub fn who_and_when(chronicle: Chronicle, version: Version) -> Text {
   (from, to) = (calendar.year(telling.day), calendar.year(chronicle.tellings[version.last].day))
   years = if from == to { "year {from}" } else { "years {from}–{to}" }
   if telling.retelling is some(retelling) { return "{birds.name(retelling.bird)}, {years}" }
+  if telling.song.sound == :whistle { return "The visitor, {years}" }
   if telling.song.sound.is_machine { "The crew, {years}" } else { "The gully, {years}" }
 }
 
@@ -41,5 +43,6 @@ pub fn what_changed(chronicle: Chronicle, version: Version) -> Text {
     }
   }
 
-  if teacher is some(bird) { "learned from {birds.name(bird)}" } else { "heard on the road" }
+  if teacher is some(bird) { return "learned from {birds.name(bird)}" }
+  if telling.song.sound == :whistle { "heard from the visitor" } else { "heard on the road" }
 }

@@ -1,4 +1,5 @@
 import ./rules/chronicle { Loan, Retelling }
+import ./scene/fixtures { whistle_on }
 
 test "each version says who sang it, when, and what was new" {
   var chronicle = Chronicle()
@@ -32,4 +33,23 @@ test "each version says who sang it, when, and what was new" {
     "The crew, year 1: the jackhammer",
   ]
   expect summary(chronicle, 7) == "5 retellings, 3 birds and 2 swaps away from the machine."
+}
+
+test "a whistle's line ends at the visitor" {
+  var chronicle = Chronicle()
+  chronicle.hear_whistle(whistle_on(5))
+  chronicle.retell(6, Retelling { bird: 0, parent: 0 })
+  chronicle.retell(6, Retelling { bird: 1, parent: 1 })
+  lines = lineage.trace_back(chronicle, 2).map(version => {
+    "{who_and_when(chronicle, version)}: {what_changed(chronicle, version)}"
+  })
+
+  expect lines == [
+    "Myrtle, year 3: learned from Wattle",
+    "Wattle, year 3: heard from the visitor",
+    "The visitor, year 2: the whistle",
+  ]
+  expect summary(chronicle, 2) == "2 retellings, 2 birds and 0 swaps away from the whistle."
+  expect chronicle.tellings[..2].map(title)
+    == ["The whistle itself", "The whistle, as Wattle sings it"]
 }

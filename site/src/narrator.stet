@@ -25,6 +25,19 @@ pub fn tally(chronicle: Chronicle, timetable: Timetable, seconds: F32) -> Text {
 pub fn caption(chronicle: Chronicle, timetable: Timetable, seconds: F32) -> Text {
   day = timetable.day
   elder = birds.name(birds.elder(day))
+  is_handover = birds.elder(day - 1) != birds.elder(day)
+  if chronicle.rang_out(day, :whistle) is not none {
+    return "A visitor has come to whistle a tune. {elder} listens."
+  }
+
+  if chronicle.rang_out(day - 1, :whistle) is not none {
+    if not is_handover {
+      return "{elder} remembers the visitor’s whistle, and sings it back."
+    }
+
+    return "{birds.name(birds.elder(day - 1))} is gone. {elder} takes the mound, and sings the visitor’s whistle."
+  }
+
   if day == 0 {
     return "A road crew has come to the gully. {elder} the lyrebird listens."
   }
@@ -38,7 +51,7 @@ pub fn caption(chronicle: Chronicle, timetable: Timetable, seconds: F32) -> Text
   }
 
   if day == calendar.crew_days { return "The road has gone quiet. {elder} has not." }
-  if birds.elder(day - 1) != birds.elder(day) {
+  if is_handover {
     return "{birds.name(birds.elder(day - 1))} is gone. {elder} takes the mound, and has never heard a machine."
   }
 

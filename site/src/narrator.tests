@@ -1,4 +1,5 @@
 import ./rules/chronicle { Loan, Retelling }
+import ./scene/fixtures { told_through, whistle_on }
 
 // On day 5, Wattle takes a tile from the rain at 2 seconds, and Myrtle one from the creek at 3.5.
 fn two_swaps() -> Chronicle {
@@ -26,4 +27,27 @@ test "the tally follows the bird on the mound, and not the one who's learning" {
   chronicle = two_swaps()
   expect [F32(1), 2, 4].map(at => orange_squares(chronicle, Timetable(chronicle, 5), at))
     == [13, 12, 12]
+}
+
+fn caption_at_noon(chronicle: Chronicle, day: Int) -> Text {
+  today = Timetable(chronicle, day)
+  caption(chronicle, today, today.noon)
+}
+
+test "the caption tells of the whistle on its day and the next, and is otherwise as it was" {
+  whistle_day = each(0..21)
+  (plain, told) = (told_through(30), told_through(30, whistled: whistle_on(whistle_day)))
+  for day in 0..=30 {
+    words = caption_at_noon(told, day)
+    if day == whistle_day or day == whistle_day + 1 {
+      expect words.contains("whistle") and words.contains(birds.name(birds.elder(day)))
+    } else {
+      expect words == caption_at_noon(plain, day)
+    }
+  }
+}
+
+test "it still tells of a handover on the day after the whistle" {
+  expect caption_at_noon(told_through(8, whistled: whistle_on(7)), 8)
+    == "Wattle is gone. Myrtle takes the mound, and sings the visitor’s whistle."
 }
