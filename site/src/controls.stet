@@ -11,7 +11,12 @@ pub view Narration() {
 
   <div class="words">
     <p class="caption">{@caption}</p>
-    <p class="aside">{@news else ""}</p>
+    // There's no news for this to hide while the crew is here, since nothing is swapped.
+    if player.has_unread_whistle and calendar.is_crew_here(player.day) {
+      <p class="aside" role="alert">"The whistle in this address couldn’t be read."</p>
+    } else {
+      <p class="aside">{@news else ""}</p>
+    }
   </div>
 }
 

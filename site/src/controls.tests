@@ -3,7 +3,7 @@ import test_tabs { becomes_true, css, role, wait }
 import ./audio/speaker { Speaker }
 import ./helpers { open_paused, skip_to, text_of, tones_at }
 import ./rules/song { Tone }
-import ./scene/fixtures { noon_of }
+import ./scene/fixtures { noon_of, usual_tune, whistle_on }
 
 data Mute {}
 
@@ -80,6 +80,25 @@ test "of eight songs in a winter, Hurry lets the first and the fifth be heard, a
   for i, sung in ribbons {
     expect tones_at(tab, sung.lane.column, sung.lane.row, songs[i].size) == songs[i]
   }
+}
+
+test "a whistle is heard in its turn, but Hurry doesn't let it sound over another song"
+    with test_tabs, Speaker = Mute {} {
+  set_time_limit(120s)
+  is_hurried = each(true, false)
+  tab = open_paused(whistle_code: "5-{usual_tune}")
+  tab.set_frame_rate(3)
+  skip_to(tab, 6)
+  tab.click("Sound")
+  tab.click(if is_hurried { "Hurry" } else { "Play" })
+  expect becomes_true(30s, () => tab.value("Years") == "7" and tab.count(css(".song")) == 8)
+  wait(1s)
+
+  // The fourth is Wattle's whistle, and the seventh is Myrtle's.
+  songs = noon_of(7, whistled: whistle_on(5)).ribbons.map(sung => sung.telling.song.tiles)
+  expect songs[4].size == 12 and songs[7].size == 12
+  expect Speaker.play.calls.map(call => call.args.tiles)
+    == (if is_hurried { [songs[0], songs[1], songs[5]] } else { songs })
 }
 
 // Nineteen beats, at fourteen a second.

@@ -12,13 +12,14 @@ pub fn open_paused(
   height: Int = 800,
   seed: Int = usual_seed,
   has_touch_screen: Bool = false,
+  whistle_code: Str? = none,
 ) -> BrowserTab {
   tab = open_blank_tab()
   tab.resize(width, height)
   if has_touch_screen { tab.add_touch_screen() }
   tab.set_reduced_motion(true)
   tab.set_frame_rate(2)
-  tab.visit("/?seed={seed}")
+  tab.visit(if whistle_code is some(code) { "/?seed={seed}&whistle={code}" } else { "/?seed={seed}" })
   tab
 }
 
@@ -37,6 +38,11 @@ pub fn play_until(tab: BrowserTab, day: Int, seconds: F32) {
 
 pub fn text_of(tab: BrowserTab, selector: Str) -> Text { tab.texts(css(selector)).join(" | ") }
 
+// The titles of the songs that can be touched, in the order that they sounded.
+pub fn song_titles(tab: BrowserTab) -> List<Text> {
+  List.filled_by(tab.count(css(".song")), i => tab.name_of(css(".song:nth-of-type({i + 1})")))
+}
+
 pub fn colors_at(tab: BrowserTab, places: [Vec2]) -> List<TestColor> {
   scale = tab.bounding_box(css("canvas")).width / F64(wall.width)
   places.map(at => tab.color_at(css("canvas"), F64(at.x) * scale, F64(at.y) * scale))
@@ -54,6 +60,25 @@ pub fn tones_at(tab: BrowserTab, column: Int, row: Int, count: Int) -> List<Tone
       else panic("no one tone is colored {seen.r} {seen.g} {seen.b}, as a tile in row {row} is")
   })
 }
+
+// The whistle that's on the canvas for the visitor or the bird on the mound, written as in an
+// address, with a ~ for a tile from the creek or the rain.
+pub fn whistle_at(tab: BrowserTab, column: Int = 54, row: Int = 29) -> Text {
+  tones_at(tab, column, row, 12).map(digit).join("")
+}
+
+table digit(tone: Tone) -> Text {
+  :rest => "0"
+  :low => "1"
+  :middle => "2"
+  :high => "3"
+  :pool or :ripple or :spray or :drop or :drizzle => "~"
+  else => "?"
+}
+
+pub fn count_violet(tiles: Str) -> Int { tiles.bytes.count(tile => tile is '1'..='3') }
+
+pub fn has_whistle(tab: BrowserTab) -> Bool { song_titles(tab).any(title => title.contains("whistle")) }
 
 // Reads a ribbon off the canvas as Orange, White, Red, green and blue, with a dot for a dark tile.
 pub fn ribbon_at(tab: BrowserTab, column: Int, row: Int) -> Text {

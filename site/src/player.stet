@@ -1,9 +1,11 @@
 // The page's state: which story is being told, and how far it has got.
 import router
 import ./audio/speaker { Speaker }
+import ./rules/calendar
 import ./rules/song { Song }
 import ./rules/story { Story }
 import ./rules/timetable { Timetable, beats_a_second }
+import ./rules/whistle { Whistle }
 import ./scene/ribbon { Ribbon }
 import ./scene/stack { Stack }
 
@@ -16,17 +18,23 @@ const opening_seconds: F32 = 5.2
 // The slider reaches year 30 at first, and grows if the story is left to run on.
 const first_horizon = 33
 
+// It also reaches this many years past a whistle.
+const years_past_whistle = 30
+
 const hurried_pace = 4.0
 const time_per_ancestor = 1700ms
 
-pub var tale = Story(chosen_seed() else Random.below(1_000_000))
-pub var day = 0
-pub var seconds = opening_seconds
+pub var tale = Story(chosen_seed() else Random.below(1_000_000), whistled: sent_whistle())
+pub var day: Int = @tale.whistled?.day else 0
+pub live today = Timetable(@tale.chronicle, @day)
+
+// An address with a whistle opens at noon of its day.
+pub var seconds = if @tale.whistled is none { opening_seconds } else { @today.noon }
 pub var is_playing = not wants_less_motion()
 pub var is_hurried = false
 pub var is_audible = false
 
-// When the last machine's or bird's song to be heard is over. It's in milliseconds on the frames'
+// When the last song to be heard is over, leaving out the water. It's in milliseconds on the frames'
 // clock, since a song goes on sounding while the story is paused.
 var quiet_at = 0.0
 
@@ -41,8 +49,8 @@ var stack_page = 0
 // The rung of the stack that's being played aloud.
 pub var sounding_rung: Int? = none
 
-pub live today = Timetable(@tale.chronicle, @day)
-pub live horizon = max(first_horizon, @tale.days - 1)
+pub live horizon = max(least_horizon(@tale.whistled), @tale.days - 1)
+pub live has_unread_whistle = router.query("whistle") is not none and @tale.whistled is none
 pub live ribbons = ribbon.ribbons_for(@tale.chronicle, @today)
 
 pub live ribbons_in_air = @ribbons.filter(sung => {
@@ -55,6 +63,13 @@ fn wants_less_motion() -> Bool { Window.matches_media("(prefers-reduced-motion: 
 
 // An address with "?seed=7" always tells the same story.
 fn chosen_seed() -> Int? { router.query("seed")?.to_int() }
+
+fn sent_whistle() -> Whistle? { whistle.from_code(try router.query("whistle")) }
+
+fn least_horizon(whistled: Whistle?) -> Int {
+  original = whistled else return first_horizon
+  calendar.last_day_of(calendar.year(original.day) + years_past_whistle)
+}
 
 task pass_time {
   run while @is_playing and @touched is none
@@ -82,7 +97,7 @@ fn advance(passed: F64, now: F64) {
 
 // Songs keep their own tempo in a hurry, so there's no time for all of them to be heard.
 fn sound(song: Song, now: F64) {
-  if song.sound.is_machine {
+  if not song.sound.is_water {
     if @is_hurried and now < @quiet_at { return }
     @quiet_at = now + F64(song.tiles.size) * 1000.0 / F64(beats_a_second)
   }

@@ -18,10 +18,13 @@ pub fn year(day: Int) -> Int {
   if day < first_year_days { 1 } else { day - first_year_days + 2 }
 }
 
+pub fn last_day_of(shown_year: Int) -> Int { shown_year + first_year_days - 2 }
+
 pub fn is_crew_here(day: Int) -> Bool { 0 <= day < crew_days }
 
 expect [0, 1, 2, 3, 4, 5].map(season) == [:autumn, :autumn, :winter, :spring, :summer, :autumn]
 expect [0, 4, 5, 6, 33].map(year) == [1, 1, 2, 3, 30]
+expect [1, 2, 30].map(last_day_of) == [4, 5, 33]
 
 // The crew works through one autumn, and never comes back.
 pub proof fn crew_stays_one_autumn(day: Size) {
