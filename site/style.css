@@ -8,6 +8,7 @@
   --lichen: #a3b5a5;
   --edge: #35494a;
   --orange: #ff8a2a;
+  --violet: #b85cf5;
   --serif: "Iowan Old Style", "Palatino Linotype", Palatino, Georgia, serif;
 }
 
@@ -67,6 +68,27 @@ canvas { display: block; width: 100%; height: 100%; }
 .controls button[aria-pressed="true"] { border-color: var(--orange); color: var(--orange); }
 .years { margin-inline: 0.3rem; color: var(--lichen); font-size: 0.8rem; white-space: nowrap; }
 
+.controls .whistle-it { border-color: var(--violet); }
+.controls button[aria-disabled="true"] { opacity: 0.5; }
+
+/* Each beat has the color of its tile on the wall. */
+.beats { display: grid; grid-template-columns: repeat(12, minmax(0, 2.4rem)); gap: 2px; }
+
+.beat {
+  height: 1.75rem;
+  min-width: 0;
+  min-height: 0;
+  padding: 0;
+  border: 1px solid var(--edge);
+  border-radius: 4px;
+  font-size: 0.75rem;
+  text-align: center;
+  cursor: pointer;
+  touch-action: manipulation;
+}
+
+.beat:is(.middle, .high) { color: var(--night); }
+
 /* The slider is a row of tiles that turns from orange to green. */
 .years input {
   appearance: none;
@@ -118,8 +140,8 @@ canvas { display: block; width: 100%; height: 100%; }
   .slide-hint { display: block; }
   .words { height: 5.2rem; }
   .controls { flex-wrap: wrap; align-content: start; height: 5.5rem; }
-  .controls button { flex: 1 0 auto; }
-  .years { flex-basis: 100%; order: -1; }
+  .controls button:not(.icon) { flex: 1 0 auto; padding-inline: 0.4rem; }
+  .years { flex-basis: calc(100% - 4rem); }
 }
 
 /* A short window has no room for anything above the wall. */
@@ -145,8 +167,8 @@ canvas { display: block; width: 100%; height: 100%; }
   .caption { font-size: 0.95rem; line-height: 1.2; }
   .when, .words, .controls { flex: none; height: auto; text-align: left; }
   .controls { flex-wrap: wrap; gap: 0.3rem; }
-  .controls button { flex: 1 0 auto; padding-inline: 0.4rem; font-size: 0.875rem; }
-  .years { flex-basis: 100%; order: -1; }
+  .controls button:not(.icon) { flex: 1 0 auto; gap: 0.15rem; padding-inline: 0.2rem; font-size: 0.875rem; }
+  .years { flex-basis: calc(100% - 4rem); }
   .years input { flex: 1; width: 4rem; }
 }
 

@@ -3,6 +3,7 @@ import site
 import widgets/tooltips { Tooltips }
 import ./audio/speaker { Speaker, WebSpeaker }
 import ./canvas { Mosaic }
+import ./composer { Composer }
 import ./controls { AboutSong, Controls, Narration }
 import ./narrator
 import ./player
@@ -14,8 +15,8 @@ with Speaker = WebSpeaker {}
 const config = site.Config { base: "./" }
 
 // A narrow screen shows only part of the wall. This is how far across its middle should be: on the
-// stack, or on the day's songs and singers.
-live point_of_interest = if player.touched is not none {
+// stack or the tune that's being made, or else on the day's songs and singers.
+live point_of_interest = if player.touched is not none or player.draft is not none {
   0.505
 } else {
   framing.middle_of(player.day, player.ribbons)
@@ -51,7 +52,13 @@ task bring_into_view {
 view Page() {
   live tally = narrator.tally(player.tale.chronicle, player.today, player.seconds)
 
-  <main class="dark" on.keydown.escape={player.close()}>
+  <main
+    class="dark"
+    on.keydown.escape={
+      player.close()
+      player.close_draft()
+    }
+  >
     <header>
       <hgroup>
         <h1>"After the Road Crew Left"</h1>
@@ -65,13 +72,19 @@ view Page() {
     <div class="frame">
       <div class="wall">
         <Mosaic/>
-        if player.ancestors is some(shown) { <Ancestors shown={shown}/> } else { <Songs/> }
+        if player.ancestors is some(shown) {
+          <Ancestors shown={shown}/>
+        } else if player.draft is none {
+          <Songs/>
+        }
       </div>
     </div>
     <p class="slide-hint">"‹ slide to look along the gully ›"</p>
     <footer>
       if player.touched is some(sung) {
         <AboutSong sung={sung}/>
+      } else if player.draft is some(beats) {
+        <Composer beats={beats}/>
       } else {
         <Narration/>
         <Controls/>

@@ -15,6 +15,7 @@ fn current_picture() -> Picture {
     stack: player.ancestors,
     stack_age: player.stack_age,
     sounding_rung: player.sounding_rung,
+    draft: player.draft,
   }
 }
 

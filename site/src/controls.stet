@@ -1,4 +1,5 @@
 import icons { Icon }
+import ./composer
 import ./labels
 import ./narrator
 import ./player
@@ -47,6 +48,9 @@ pub view Controls() {
     </button>
     <button aria-pressed={player.is_audible} on.click={player.toggle_sound()}>
       <Icon name={if player.is_audible { icons.volume_2 } else { icons.volume_x }}/>"Sound"
+    </button>
+    <button id="whistle" data-tip={composer.lateness} on.click={player.open_draft()}>
+      <Icon name={icons.music}/>"Whistle"
     </button>
   </div>
 }

@@ -1,17 +1,9 @@
 import random
 import test_tabs { becomes_true, css, role, wait }
 import ./audio/speaker { Speaker }
-import ./helpers { open_paused, skip_to, text_of, tones_at }
+import ./helpers { Mute, open_paused, skip_to, text_of, tones_at }
 import ./rules/song { Tone }
 import ./scene/fixtures { noon_of, usual_tune, whistle_on }
-
-data Mute {}
-
-Mute is Speaker {
-  fn wake(self) {}
-  fn play(self, _tiles: List<Tone>) {}
-  fn hush(self) {}
-}
 
 test "it's silent until asked, and then each ribbon is heard once"
     with test_tabs, Speaker = Mute {} {

@@ -1,10 +1,19 @@
 // Steps that the page tests share.
 import shading { Vec2, rgb }
 import test_tabs { BrowserTab, TestColor, becomes_true, css, open_blank_tab, wait }
+import ./audio/speaker { Speaker }
 import ./mosaic/grid { Cell }
 import ./mosaic/wall
 import ./rules/song { Tone }
 import ./scene/fixtures { tone_shown_by, usual_seed }
+
+pub data Mute {}
+
+pub Mute is Speaker {
+  fn wake(self) {}
+  fn play(self, _tiles: List<Tone>) {}
+  fn hush(self) {}
+}
 
 // The page opens paused for someone who asks for less motion, which saves a test many frames.
 pub fn open_paused(
@@ -19,7 +28,9 @@ pub fn open_paused(
   if has_touch_screen { tab.add_touch_screen() }
   tab.set_reduced_motion(true)
   tab.set_frame_rate(2)
-  tab.visit(if whistle_code is some(code) { "/?seed={seed}&whistle={code}" } else { "/?seed={seed}" })
+  tab.visit(
+    if whistle_code is some(code) { "/?seed={seed}&whistle={code}" } else { "/?seed={seed}" }
+  )
   tab
 }
 
@@ -68,17 +79,41 @@ pub fn whistle_at(tab: BrowserTab, column: Int = 54, row: Int = 29) -> Text {
 }
 
 table digit(tone: Tone) -> Text {
-  :rest => "0"
-  :low => "1"
+  :rest   => "0"
+  :low    => "1"
   :middle => "2"
-  :high => "3"
+  :high   => "3"
   :pool or :ripple or :spray or :drop or :drizzle => "~"
-  else => "?"
+  else    => "?"
+}
+
+// The beats that are showing, written as in an address. It goes by their names.
+pub fn beats_shown(tab: BrowserTab) -> Text {
+  names = List.filled_by(12, i => tab.name_of(css(".beat:nth-child({i + 1})")))
+  List.filled_by(12, i => {
+    notes = ["rest", "low", "middle", "high"].map(note => "Beat {i + 1}, {note}")
+    "{notes.find(names[i]) else panic("a beat is named {names[i]}")}"
+  }).join("")
+}
+
+// Presses each beat until it has the tune's note.
+pub fn make_tune(tab: BrowserTab, tune: Str) {
+  for i, shown in beats_shown(tab).bytes {
+    for _ in 0..(Int(tune[i]) - Int(shown)).floor_mod(4) { tab.click(css(".beat:nth-child({i + 1})")) }
+  }
+}
+
+// The wait keeps the next press from counting as half of a double click, and lets the wall change.
+pub fn press(tab: BrowserTab, button: Str) {
+  tab.click(button)
+  wait(1s)
 }
 
 pub fn count_violet(tiles: Str) -> Int { tiles.bytes.count(tile => tile is '1'..='3') }
 
-pub fn has_whistle(tab: BrowserTab) -> Bool { song_titles(tab).any(title => title.contains("whistle")) }
+pub fn has_whistle(tab: BrowserTab) -> Bool {
+  song_titles(tab).any(title => title.contains("whistle"))
+}
 
 // Reads a ribbon off the canvas as Orange, White, Red, green and blue, with a dot for a dark tile.
 pub fn ribbon_at(tab: BrowserTab, column: Int, row: Int) -> Text {

@@ -5,7 +5,7 @@ import ./rules/calendar
 import ./rules/song { Song }
 import ./rules/story { Story }
 import ./rules/timetable { Timetable, beats_a_second }
-import ./rules/whistle { Whistle }
+import ./rules/whistle { Beat, Day, Tune, Whistle }
 import ./scene/ribbon { Ribbon }
 import ./scene/stack { Stack }
 
@@ -34,8 +34,8 @@ pub var is_playing = not wants_less_motion()
 pub var is_hurried = false
 pub var is_audible = false
 
-// When the last song to be heard is over, leaving out the water. It's in milliseconds on the frames'
-// clock, since a song goes on sounding while the story is paused.
+// When the last song to be heard is over, leaving out the water. It's in milliseconds on the
+// frames' clock, since a song goes on sounding while the story is paused.
 var quiet_at = 0.0
 
 // How long the mist and the water have been moving. They don't hurry.
@@ -48,6 +48,9 @@ var stack_page = 0
 
 // The rung of the stack that's being played aloud.
 pub var sounding_rung: Int? = none
+
+// The tune that the visitor is making. The story waits for this too.
+pub var draft: List<Beat>? = none
 
 pub live horizon = max(least_horizon(@tale.whistled), @tale.days - 1)
 pub live has_unread_whistle = router.query("whistle") is not none and @tale.whistled is none
@@ -72,7 +75,7 @@ fn least_horizon(whistled: Whistle?) -> Int {
 }
 
 task pass_time {
-  run while @is_playing and @touched is none
+  run while @is_playing and @touched is none and @draft is none
 
   var last_frame = await Window.next_frame()
   loop {
@@ -179,4 +182,53 @@ pub fn close() {
   stop_reciting()
   Window.focus("song-{sung.id}")
   @touched = none
+}
+
+pub fn open_draft() {
+  @draft = if @tale.whistled is some(current) {
+    current.tune
+  } else {
+    List.filled(whistle.beats_in_tune, Beat.rest)
+  }
+}
+
+pub fn step_beat(index: Int) {
+  if edit @draft is some(beats) { beats[index] = beats[index].next() }
+}
+
+pub fn hear_draft() {
+  beats = @draft else return
+  Speaker.wake()
+  hush()
+  Speaker.play(beats.map(beat => beat.tone))
+}
+
+// It does nothing if the tune is too short, or the day too late.
+pub fn whistle_draft() {
+  beats = @draft else return
+  (some(in_time), some(tune)) = (Day.of(@day), Tune.of(beats)) else return
+  retell(Whistle { day: in_time, tune })
+
+  // The whistle is the day's last sound.
+  if @is_playing { @seconds = @today.cues[@today.cues.size - 1].start }
+}
+
+pub fn take_back() { retell(none) }
+
+// The day is a different length now, so this goes to its noon.
+fn retell(whistled: Whistle?) {
+  @tale = @tale.retold_with(whistled)
+  skip_to(@day)
+  close_draft()
+  match whistled {
+    some(sent) => router.replace("?seed={@tale.seed}&whistle={sent.code()}")
+    none => router.replace("?seed={@tale.seed}")
+  }
+}
+
+pub fn close_draft() {
+  if @draft is none { return }
+  hush()
+  Window.focus("whistle")
+  @draft = none
 }

@@ -2,6 +2,7 @@
 import shading { Rgb, Rgba }
 import ../rules/chronicle { Chronicle }
 import ../rules/timetable { Timetable }
+import ../rules/whistle { Beat }
 import ./air { Air }
 import ./crew { Crew, Spot }
 import ./gully { Tile }
@@ -23,6 +24,7 @@ pub data Picture {
   stack: Stack? = none,
   stack_age: F32 = 0,
   sounding_rung: Int? = none,
+  draft: List<Beat>? = none,
 }
 
 pub fn Picture.new(
@@ -64,6 +66,7 @@ fn Picture.songs(self) -> Air {
     sung.lay(edit songs, @seconds, @weather.clock, ribbon.strength(@hour))
   }
 
+  if @draft is some(beats) { ribbon.lay_draft(edit songs, beats) }
   songs
 }
 

@@ -7,6 +7,7 @@ import ../rules/birds
 import ../rules/chronicle { Chronicle, Telling }
 import ../rules/song { Sound }
 import ../rules/timetable { Timetable, beats_a_second }
+import ../rules/whistle { Beat }
 import ./air { Air, ink, tone_color }
 import ./lyrebird { Perch }
 
@@ -93,6 +94,21 @@ pub fn Ribbon.lay(self, edit air: Air, seconds: F32, clock: F32, shown: F32) {
   }
 
   for end in [-1, tiles.size] { air.tint(@lane.moved(end, 0), ink, shown * 0.8) }
+}
+
+// The tune that's being made lies where it will once it's whistled, and all else is dimmed.
+pub fn lay_draft(edit air: Air, beats: [Beat]) {
+  for column in 0..grid.columns {
+    for row in 0..grid.rows { air.tint(Cell { column, row }, ink, 0.5) }
+  }
+
+  (_, first) = home(:whistle)
+  for i, beat in beats {
+    air.hem(first.moved(i, 0), ink, 1)
+    air.tint(first.moved(i, 0), tone_color(beat.tone, i, 0), 1)
+  }
+
+  for end in [-1, beats.size] { air.tint(first.moved(end, 0), ink, 1) }
 }
 
 // A tile in flight. `from` is the id of the ribbon that it belongs to.
