@@ -71,9 +71,11 @@ canvas { display: block; width: 100%; height: 100%; }
 .controls .whistle-it { border-color: var(--violet); }
 .controls button[aria-disabled="true"] { opacity: 0.5; }
 
-/* Each beat has the color of its tile on the wall. */
+.tune { gap: 0.15rem; }
+.choices { scroll-margin-bottom: 0.3rem; }
 .beats { display: grid; grid-template-columns: repeat(12, minmax(0, 2.4rem)); gap: 2px; }
 
+/* Each beat is given the color of its tile on the wall. */
 .beat {
   height: 1.75rem;
   min-width: 0;
@@ -142,6 +144,8 @@ canvas { display: block; width: 100%; height: 100%; }
   .controls { flex-wrap: wrap; align-content: start; height: 5.5rem; }
   .controls button:not(.icon) { flex: 1 0 auto; padding-inline: 0.4rem; }
   .years { flex-basis: calc(100% - 4rem); }
+  .beats { grid-template-columns: repeat(12, 1fr); }
+  .beat { height: 2.6rem; }
 }
 
 /* A short window has no room for anything above the wall. */
@@ -149,6 +153,13 @@ canvas { display: block; width: 100%; height: 100%; }
   main { padding-block: 0; }
   .frame { order: -1; }
   .slide-hint { display: none; }
+  .tune, .choices { height: auto; }
+  .beat { height: 1.75rem; }
+}
+
+/* With no room beside the wall either, the beats have to be straight beneath it. */
+@media (max-height: 30rem) and (width < 38rem) {
+  header:has(~ footer .beats) { display: none; }
 }
 
 /* On a phone that's on its side, the words and the controls go beside the wall. */
@@ -170,6 +181,8 @@ canvas { display: block; width: 100%; height: 100%; }
   .controls button:not(.icon) { flex: 1 0 auto; gap: 0.15rem; padding-inline: 0.2rem; font-size: 0.875rem; }
   .years { flex-basis: calc(100% - 4rem); }
   .years input { flex: 1; width: 4rem; }
+  .beats { grid-template-columns: repeat(6, 1fr); }
+  .choices { display: grid; grid-template-columns: 1fr 1fr; }
 }
 
 @media (prefers-reduced-motion: no-preference) {

@@ -16,7 +16,7 @@ const config = site.Config { base: "./" }
 
 // A narrow screen shows only part of the wall. This is how far across its middle should be: on the
 // stack or the tune that's being made, or else on the day's songs and singers.
-live point_of_interest = if player.touched is not none or player.draft is not none {
+live point_of_interest = if player.touched is not none or player.is_composing {
   0.505
 } else {
   framing.middle_of(player.day, player.ribbons)
@@ -36,7 +36,7 @@ task watch_widths {
 }
 
 task bring_into_view {
-  restart on @point_of_interest, @widths, player.day, player.ancestors
+  restart on @point_of_interest, @widths, player.day, player.ancestors, player.is_composing
 
   await next_draw()
 
@@ -44,6 +44,9 @@ task bring_into_view {
   if player.ancestors is not none {
     document.element(".ancestors .who").scroll_into_view(block: :nearest)
   }
+
+  // The focus brings only the first beat into a short window, and not the buttons beneath it.
+  if player.is_composing { document.element("footer .controls").scroll_into_view(block: :nearest) }
 
   frame = document.element("div.frame")
   frame.scroll_left = F64(frame.scroll_width) * @point_of_interest - F64(frame.client_width) / 2.0
@@ -74,7 +77,7 @@ view Page() {
         <Mosaic/>
         if player.ancestors is some(shown) {
           <Ancestors shown={shown}/>
-        } else if player.draft is none {
+        } else if not player.is_composing {
           <Songs/>
         }
       </div>

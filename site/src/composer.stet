@@ -18,7 +18,7 @@ pub view Composer(beats: List<Beat>) {
     @lateness
   }
 
-  <div class="words">
+  <div class="words tune">
     <div class="beats" role="group" aria-label="Beats">
       for i, beat in beats key i { <BeatButton index={i} beat={beat}/> }
     </div>
@@ -26,7 +26,7 @@ pub view Composer(beats: List<Beat>) {
       {@obstacle else "Each press steps a beat through low, middle, high and rest."}
     </p>
   </div>
-  <div class="controls">
+  <div class="controls choices">
     <button on.click={player.hear_draft()}>"Hear it"</button>
     <button
       class="whistle-it"

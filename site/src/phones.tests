@@ -1,13 +1,14 @@
 // What a small window shows, without the visitor's sliding or scrolling.
 import random { Rng }
 import test_tabs { BoundingBox, BrowserTab, css, wait }
-import ./helpers { open_paused, play_until, skip_to }
+import ./helpers { make_tune, open_paused, play_until, press, skip_to, text_of }
+import ./labels { title }
 import ./mosaic/grid { Cell }
 import ./mosaic/shape { Shape }
 import ./mosaic/wall
 import ./rules/birds
 import ./rules/timetable { Timetable }
-import ./scene/fixtures { noon_of, told_through }
+import ./scene/fixtures { noon_of, told_through, usual_tune, whistle_on }
 import ./scene/lyrebird { Perch }
 import ./scene/ribbon { Ribbon }
 import ./scene/stack { Stack }
@@ -226,5 +227,87 @@ test "any phone on its side shows the whole page, on any day and with any stack 
     expect_whole_page(tab, width, height)
     expect_whole_labels(tab, Stack(told_through(day), touched, 0), width, height)
     tab.press("escape")
+  }
+}
+
+// The tune's tiles, the beats, the advice and the buttons are all in the window, and apart.
+fn expect_whole_composer(tab: BrowserTab, width: Int, height: Int) {
+  tiles = tiles_from(Cell { column: 54, row: 29 }, 12)
+  expect_in_sight(tab, tiles, width, height)
+  parts = tab.bounding_boxes(css(".frame, footer button, .aside"))
+  expect parts[1..].filter(part => not is_in_window(part, width, height)) == []
+  for i, part in parts {
+    expect parts[..i].filter(other => other.overlaps(part)) == []
+  }
+
+  beats = tab.bounding_boxes(css(".beat"))
+  expect beats.size == 12 and beats.all(beat => beat.width >= 24.0 and beat.height >= 24.0)
+  expect not tab.overflows_horizontally(css("html"))
+}
+
+test "on a phone, a tune is made without sliding, and the fullest day then has room for it" {
+  set_time_limit(240s)
+  (width, height) = each((360, 740), (844, 390))
+  tab = open_paused(width: width, height: height, has_touch_screen: true)
+  skip_to(tab, 5)
+  press(tab, "Whistle")
+  expect_whole_composer(tab, width, height)
+  make_tune(tab, usual_tune)
+  expect_whole_composer(tab, width, height)
+  press(tab, "Whistle it")
+  expect_in_sight(tab, tiles_from(Cell { column: 54, row: 29 }, 12), width, height)
+
+  skip_to(tab, 30)
+  expect text_of(tab, "h2") == "Winter, year 27" and tab.bounding_box(css("main")).y == 0.0
+  buttons = tab.bounding_boxes(css(".song"))
+  expect buttons.size == 12
+  for i, button in buttons {
+    expect buttons[..i].filter(other => other.overlaps(button)) == []
+  }
+
+  told = told_through(30, whistled: whistle_on(5))
+  for sung in noon_of(30, whistled: whistle_on(5)).ribbons {
+    if sung.telling.retelling is not none { expect_song_and_singer(tab, sung, width, height) }
+    tab.tap(css("#song-{sung.id}"))
+    wait(1s)
+    expect text_of(tab, ".caption") == title(sung.telling)
+    expect_whole_labels(tab, Stack(told, sung, 0), width, height)
+    tab.press("escape")
+    wait(1s)
+    expect tab.is_focused(css("#song-{sung.id}"))
+  }
+}
+
+test "from 360 pixels wide, the tune and all of its buttons show together, even as a phone turns" {
+  set_time_limit(240s)
+
+  // This day has the longest advice, and all four buttons.
+  tab = open_paused(has_touch_screen: each(false, true), whistle_code: "999-{usual_tune}")
+  skip_to(tab, 1000)
+  var rng = random.new(1)
+  windows = [(360, 560), (608, 336), (360, 640), (568, 320), (705, 481), (640, 360), (961, 620)]
+    + List.filled_by(9, _ => (rng.between(360, 1100), rng.between(336, 900)))
+  for i, (width, height) in windows {
+    tab.resize(width, height)
+    wait(500ms)
+    if i % 2 == 0 {
+      tab.press("escape")
+      tab.scroll_by(css(".frame"), F64(rng.between(-300, 300)), 0.0)
+      tab.click("Whistle")
+    }
+
+    wait(1s)
+    expect_whole_composer(tab, width, height)
+  }
+}
+
+test "the smallest phone on its side has room for the words about a whistle" {
+  set_time_limit(120s)
+  code = each("7-{usual_tune}", "7-")
+  tab = open_paused(width: 608, height: 336, has_touch_screen: true, whistle_code: code)
+  expect_whole_page(tab, 608, 336)
+  for day in [8, 30] {
+    skip_to(tab, day)
+    expect_whole_page(tab, 608, 336)
   }
 }

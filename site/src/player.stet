@@ -51,6 +51,7 @@ pub var sounding_rung: Int? = none
 
 // The tune that the visitor is making. The story waits for this too.
 pub var draft: List<Beat>? = none
+pub live is_composing = @draft is not none
 
 pub live horizon = max(least_horizon(@tale.whistled), @tale.days - 1)
 pub live has_unread_whistle = router.query("whistle") is not none and @tale.whistled is none
@@ -75,7 +76,7 @@ fn least_horizon(whistled: Whistle?) -> Int {
 }
 
 task pass_time {
-  run while @is_playing and @touched is none and @draft is none
+  run while @is_playing and @touched is none and not @is_composing
 
   var last_frame = await Window.next_frame()
   loop {
@@ -227,7 +228,7 @@ fn retell(whistled: Whistle?) {
 }
 
 pub fn close_draft() {
-  if @draft is none { return }
+  if not @is_composing { return }
   hush()
   Window.focus("whistle")
   @draft = none
