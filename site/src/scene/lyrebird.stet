@@ -17,15 +17,14 @@ const neck_colors = [hex(0x7d6a5c), hex(0xa89684), hex(0xc08a5e)]
 const leg_color = hex(0x9a938c)
 pub const beak_color = hex(0xd6c9a8)
 
-// Each generation takes the next of these. None is green, which would be lost against the bank.
+// Each generation takes the next of these. A green or a dark one would be lost against the bank.
 table Wing | light: u32 | middle: u32 | dark: u32 {
   chestnut | 0xb8743f   | 0x94502c    | 0x6b3520
   blue     | 0x6aa6ee   | 0x3f76cc    | 0x28498f
   gold     | 0xfbe26a   | 0xe6c032    | 0xb8901c
   wine     | 0xc83a62   | 0x9c2048    | 0x661430
-  ivory    | 0xfdfaf0   | 0xe6e4dc    | 0xb8bcc0
-  charcoal | 0x484c5c   | 0x2c2f3c    | 0x181a24
   teal     | 0x6ee6e6   | 0x36bcc8    | 0x208896
+  ivory    | 0xfdfaf0   | 0xe6e4dc    | 0xb8bcc0
 }
 
 // `shade` goes from 0 at the wing's lightest feather to 1 at its darkest.
