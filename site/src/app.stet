@@ -46,7 +46,9 @@ task bring_into_view {
   }
 
   // The focus brings only the first beat into a short window, and not the buttons beneath it.
-  if player.is_composing { document.element("footer .controls").scroll_into_view(block: :nearest) }
+  if player.is_composing {
+    document.element("footer .controls").scroll_into_view(block: :nearest)
+  }
 
   frame = document.element("div.frame")
   frame.scroll_left = F64(frame.scroll_width) * @point_of_interest - F64(frame.client_width) / 2.0

@@ -90,16 +90,20 @@ table digit(tone: Tone) -> Text {
 // The beats that are showing, written as in an address. It goes by their names.
 pub fn beats_shown(tab: BrowserTab) -> Text {
   names = List.filled_by(12, i => tab.name_of(css(".beat:nth-child({i + 1})")))
-  List.filled_by(12, i => {
-    notes = ["rest", "low", "middle", "high"].map(note => "Beat {i + 1}, {note}")
-    "{notes.find(names[i]) else panic("a beat is named {names[i]}")}"
-  }).join("")
+  List
+    .filled_by(12, i => {
+      notes = ["rest", "low", "middle", "high"].map(note => "Beat {i + 1}, {note}")
+      "{notes.find(names[i]) else panic("a beat is named {names[i]}")}"
+    })
+    .join("")
 }
 
 // Presses each beat until it has the tune's note.
 pub fn make_tune(tab: BrowserTab, tune: Str) {
   for i, shown in beats_shown(tab).bytes {
-    for _ in 0..(Int(tune[i]) - Int(shown)).floor_mod(4) { tab.click(css(".beat:nth-child({i + 1})")) }
+    for _ in 0..(Int(tune[i]) - Int(shown)).floor_mod(4) {
+      tab.click(css(".beat:nth-child({i + 1})"))
+    }
   }
 }
 

@@ -122,6 +122,16 @@ pub fn Chronicle.retell(edit self, day: Int, retelling: Retelling) {
       and @tellings == old @tellings + [added]
   }
 
+  claim if succeeds {
+    heard = (old @tellings)[retelling.parent].song
+    @tellings.last()?.song
+      == if retelling.loan is some(loan) {
+        heard.swapped(loan.beat, (old @tellings)[loan.from].song.tiles[loan.from_beat])
+      } else {
+        some(heard)
+      }
+  }
+
   // Nothing honest is refused, whether it's a faithful copy or a swap.
   claim succeeds == may_retell(old @tellings, day, retelling)
 

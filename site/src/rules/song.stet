@@ -127,6 +127,12 @@ pub fn Song.swapped(self, beat: Int, tone: Tone) -> Song? {
       }
   }
 
+  // It loses one of the original's tiles only if that's what was swapped away.
+  claim if result is some(song) and source_of(tone) != @sound {
+    song.count_from(@sound)
+      == @count_from(@sound) - (if source_of(@tiles[beat]) == @sound { 1 } else { 0 })
+  }
+
   if tone == :rest or not @can_swap(beat) { return none }
   var tiles = copy @tiles
   tiles[beat] = tone

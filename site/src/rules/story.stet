@@ -25,8 +25,12 @@ pub type Story {
   pub readonly chronicle: Chronicle,
 }
   claim is_ready_for(@chronicle.tellings, @days)
+  claim follows(@chronicle.tellings, @whistled, @days)
+  claim is_whistle_alive(@chronicle.tellings, @whistled, @days)
 
 pub fn Story.new(seed: Int, whistled: Whistle? = none) -> Story {
+  claim result.seed == seed and result.whistled == whistled
+
   var story = Story { seed, whistled, days: 0, chronicle: Chronicle() }
   story.tell_through(whistled?.day else 0)
   story
@@ -34,6 +38,8 @@ pub fn Story.new(seed: Int, whistled: Whistle? = none) -> Story {
 
 // The same days are told again from the start, so nothing is left of an earlier whistle.
 pub fn Story.retold_with(self, whistled: Whistle?) -> Story {
+  claim result.seed == @seed and result.whistled == whistled and result.days >= @days
+
   var story = Story(@seed, whistled: whistled)
   story.tell_through(@days - 1)
   story
@@ -41,7 +47,7 @@ pub fn Story.retold_with(self, whistled: Whistle?) -> Story {
 
 pub fn Story.tell_through(edit self, last_day: Int) {
   claim tell_day never failed
-  claim @days > last_day
+  claim @days > last_day and @seed == old @seed and @whistled == old @whistled
 
   // What has been told is never rewritten.
   claim (old @chronicle.tellings).is_prefix_of(@chronicle.tellings)
@@ -65,7 +71,11 @@ fn tell_day(
   edit whistle_rng: Rng,
 ) {
   proved require is_ready_for(chronicle.tellings, day)
+  proved require follows(chronicle.tellings, whistled, day)
+  proved require is_whistle_alive(chronicle.tellings, whistled, day)
   claim succeeds and is_ready_for(chronicle.tellings, day + 1)
+  claim follows(chronicle.tellings, whistled, day + 1)
+  claim is_whistle_alive(chronicle.tellings, whistled, day + 1)
   claim (old chronicle.tellings).is_prefix_of(chronicle.tellings)
 
   chronicle.ring_out(day, :creek)
@@ -93,7 +103,11 @@ fn tell_dawn(
   edit whistle_rng: Rng,
 ) {
   proved require 0 < day < chronicle.tellings.size and is_ready_for(chronicle.tellings, day)
+  proved require follows(chronicle.tellings, whistled, day)
+  proved require is_whistle_alive(chronicle.tellings, whistled, day)
   claim succeeds and ends_by(chronicle.tellings, day) and is_ready_for(chronicle.tellings, day + 1)
+  claim follows(chronicle.tellings, whistled, day)
+  claim if is_after(whistled, day) { was_kept_up(chronicle.tellings, :whistle, day) }
   claim (old chronicle.tellings).is_prefix_of(chronicle.tellings)
 
   sounds = repertoire(calendar.season(day))
@@ -164,11 +178,32 @@ fn rehearse_whistle(
   whistled: Whistle?,
   edit rng: Rng,
 ) {
+  proved require ends_by(chronicle.tellings, day) and birds.is_in_gully(bird, day)
+  proved require follows(chronicle.tellings, whistled, day)
+  proved require if is_after(whistled, day) {
+    birds.arrival_day(bird) < day and has_lesson(chronicle.tellings, bird, :whistle, day - 1)
+  }
+
+  claim succeeds and follows(chronicle.tellings, whistled, day)
+  claim if is_after(whistled, day) {
+    chronicle.tellings.last() is some(sung)
+      and chronicle.tellings == old chronicle.tellings + [sung]
+      and sung.day == day
+      and sung.song.sound == :whistle
+      and sung.retelling?.bird == bird
+  } else {
+    identical(chronicle, old chronicle)
+  }
+
   original = whistled else return
   if day <= original.day { return }
   parent = latest_lesson(chronicle, bird, :whistle)
   heard = chronicle.tellings[parent]
   surplus = heard.song.count_from(:whistle) - most_violet(original, day)
+  prove day - 1 <= heard.day <= day and is_in_step(heard, original)
+  prove most_violet(original, day) >= 1
+  prove 0 <= most_violet(original, heard.day) - most_violet(original, day) <= 1
+  prove if heard.retelling is none { surplus <= 0 }
   is_restless = surplus > 0 or (surplus == 0 and rng.chance(whim_chance))
   swaps = is_restless and heard.retelling is not none
   loan = if swaps { borrow(chronicle, day, heard.song, edit rng) } else { none }
@@ -198,6 +233,9 @@ fn borrow(chronicle: Chronicle, day: Int, song: Song, edit rng: Rng) -> Loan {
     if birds.is_in_gully(bird, day) { may_borrow(chronicle.tellings, bird, song, result) }
   }
 
+  // He gives up one of the original's tiles if he can spare one.
+  claim if song.count_from(song.sound) > 1 { source_of(song.tiles[result.beat]) == song.sound }
+
   // He never swaps a tile for one just like it.
   claim chronicle.tellings.get(result.from)?.song.tiles.get(result.from_beat)
     != song.tiles.get(result.beat)
@@ -215,6 +253,9 @@ fn borrow(chronicle: Chronicle, day: Int, song: Song, edit rng: Rng) -> Loan {
 // The machine's own tiles wear away first, and so do the whistle's.
 fn loosest_beats(song: Song) -> List<Int> {
   claim every beat in result { song.can_swap(beat) }
+  claim if song.count_from(song.sound) > 1 {
+    every beat in result { source_of(song.tiles[beat]) == song.sound }
+  }
 
   loose = List.filled_by(song.tiles.size, beat => beat).filter(beat => song.can_swap(beat))
   unworn = loose.filter(beat => source_of(song.tiles[beat]) == song.sound)
@@ -247,5 +288,42 @@ spec fn was_kept_up(tellings: [Telling], sound: Sound, since: Int) -> Bool {
 spec fn has_lesson(tellings: [Telling], bird: Int, sound: Sound, since: Int) -> Bool {
   any told in tellings {
     told.song.sound == sound and told.day >= since and (told.retelling?.bird else bird) <= bird
+  }
+}
+
+spec fn is_after(whistled: Whistle?, day: Int) -> Bool {
+  whistled is some(original) and original.day < day
+}
+
+// The visitor or the bird on the mound made the whistle's sound on the day before this one.
+spec fn is_whistle_alive(tellings: [Telling], whistled: Whistle?, day: Int) -> Bool {
+  if is_after(whistled, day) { was_kept_up(tellings, :whistle, day - 1) }
+}
+
+// Every whistle is from this one, and there are none until `day` is past its own.
+spec fn follows(tellings: [Telling], whistled: Whistle?, day: Int) -> Bool {
+  every told in tellings {
+    if told.song.sound == :whistle {
+      whistled is some(original) and original.day < day and is_in_step(told, original)
+    }
+  }
+}
+
+spec fn is_in_step(told: Telling, original: Whistle) -> Bool {
+  told.song.tune == original.tune
+    and (if told.retelling is none { told.day == original.day } else { told.day > original.day })
+    and 0 <= most_violet(original, told.day) - told.song.count_from(:whistle) <= 1
+}
+
+// Whoever sings it, violet wears away gradually, and down to just one tile.
+pub proof fn violet_wears_away(story: Story, id: Int) {
+  require story.chronicle.tellings.get(id)?.song.sound == :whistle
+
+  spec told = story.chronicle.tellings[id]
+  claim story.whistled is some(original) and {
+    years = calendar.year(told.day) - calendar.year(original.day)
+    violet = told.song.tiles.count(tone => tone is :low | :middle | :high)
+    (if years <= 5 { violet * 2 > original.tune.count(beat => beat != :rest) })
+      and (if years >= 30 { violet == 1 })
   }
 }
