@@ -16,13 +16,16 @@ from support import chromium
 PROBE = pathlib.Path("test/support/probe.js").read_text()
 BARE_CANVAS = pathlib.Path("test/support/bare_canvas.js").read_text()
 
-EVERY_SCENE = ["the opening", "a moonlit night", "a misty dawn", "a wet winter", "year 30", "a stack"]
+EVERY_SCENE = [
+    "the opening", "a moonlit night", "a misty dawn", "a wet winter", "year 30", "a stack",
+    "a tune being made",
+]
 
 # Width, height, how much motion the visitor asks for, and what to look at. Each layout has one.
 WINDOWS = [
     (1440, 900, "no-preference", EVERY_SCENE),
     (820, 1180, "reduce", ["the opening"]),
-    (360, 740, "no-preference", ["the opening", "year 30", "a stack"]),
+    (360, 740, "no-preference", ["the opening", "year 30", "a stack", "a tune being made"]),
     (844, 390, "reduce", ["year 30", "a stack"]),
 ]
 

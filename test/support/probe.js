@@ -86,6 +86,14 @@
       button("The jackhammer, as Banksia sings it").click();
       return until(() => one(".who"));
     },
+    "a tune being made": async () => {
+      button("Back to the gully").click();
+      await until(() => button("Whistle"));
+      button("Whistle").click();
+      await until(() => one(".beat"));
+      all(".beat").forEach((beat, i) => { for (let n = 0; n < i % 4; n++) beat.click(); });
+      await until(() => button("Beat 12, high"));
+    },
   };
 
   window.probe = {
