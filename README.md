@@ -1,6 +1,6 @@
 # After the Road Crew Left
 
-A mosaic of a fern gully, in which sounds are ribbons of tile. A road crew works through one autumn and leaves. A lyrebird rehearses their machines at dawn, now and then swapping a tile for one from the creek or the rain, and young birds learn his version. Thirty years on, the road is moss, and the jackhammer is green with one orange square left in it.
+A mosaic of a fern gully, in which sounds are ribbons of tile. A road crew works through one autumn and leaves. A lyrebird rehearses their machines at dawn, now and then swapping a tile for one from the creek or the rain, and young birds learn his version. Thirty years on, the road is moss, and the jackhammer is green with one orange square left in it. A visitor can whistle a tune, which the birds hand down too.
 
 It's written in Stet, whose pages are experimental. It has only been tried in Chromium.
 
@@ -8,7 +8,7 @@ It's written in Stet, whose pages are experimental. It has only been tried in Ch
 
 - **Watch.** Thirty years take about ten minutes, and the story goes on after that. **Hurry** is four times as fast, and the slider skips forward or back.
 - **Touch any song** to see its ancestors stacked beneath it, with who sang each and what changed. The story waits until you touch the wall again or press Escape. Tab and Enter reach the songs too. A touch on or next to a flying tile opens its song, and a borrowed tile opens the creek or the rain. A song's resting place comes first, then the nearer flying tile, counted in whole tiles, and then the later song.
-- **Sound** lets you hear the ribbons. In a hurry they keep their tempo, and a machine's or a bird's song stays silent if it begins while another is being heard. The creek and the rain always sound. In a stack, **Hear it change** plays the ancestors that are showing, from the machine up.
+- **Sound** lets you hear the ribbons. In a hurry they keep their tempo, and a machine's, a bird's or the visitor's song stays silent if it begins while another is being heard. The creek and the rain always sound. In a stack, **Hear it change** plays the ancestors that are showing, from the machine or the whistle up.
 
 Each visit tells a different story, unless the address has a seed, such as `?seed=7`. On a phone the wall slides sideways, and each day it slides by itself to that day's songs and singers. If your device asks for less motion, the page opens paused.
 
@@ -30,24 +30,26 @@ Each bird has a wing color that's plainly unlike his teacher's, and keeps it fro
 
 ## Its rules
 
-These are proved of every song that's recorded, whatever the seed and however long the story runs.
+These are proved of every song that's recorded, whatever the seed and the whistle, and however long the story runs.
 
-- **A bird sings only what he has heard.** His song copies an earlier one from a day when he was in the gully. A swapped tile comes from the creek or the rain on such a day. So only the first bird ever copies a machine itself, and no song takes a tile from another machine.
+- **A bird sings only what he has heard.** His song copies an earlier one from a day when he was in the gully. A swapped tile comes from the creek or the rain on such a day. So only the first bird ever copies a machine itself, and no song takes a tile from another machine or from the whistle.
 - **Each retelling changes at most one tile.**
-- **The original rhythm always survives.** Every song has its rests just where the machine had them.
-- **A song keeps at least one of its machine's tiles.**
+- **The original rhythm always survives.** Every song has its rests just where the machine or the visitor had them.
+- **A song keeps at least one of its machine's tiles,** and a whistle at least one violet.
 - **Machines sound only in the first autumn.**
-- **Nothing honest is refused.** The chronicle accepts every copy and every swap that keeps these rules and comes in order, and the story never offers it one that doesn't. What has been told is never rewritten.
+- **The visitor whistles once at most.** Every bird's whistle comes from that tune, and is sung on a later day.
+- **Violet wears away in time.** Whoever sings the whistle, it has over half of its violet tiles until five years on, and exactly one from thirty years on. That it's sung at every dawn is only tested.
+- **Nothing honest is refused.** The chronicle accepts every copy and every swap that keeps these rules and comes in order, and the story never offers it one that doesn't. As the story goes on, what has been told is never rewritten. Whistling, or taking it back, tells those days again from the start.
 
 It's also proved that a day's ribbons hold just the songs that were recorded on that day. Coloring the wall from them is only tested.
 
-**A stack skips no ancestor.** It's proved that its rows run from the touched song back to the machine. Each row is one bird's unbroken run of the same tiles, rightly counted, and was copied from the next with at most one tile changed. Every row is on the page or counted in a fold, and is placed straight beneath the last. The proof stops at those places: coloring the tiles there, and that turning the pages reaches every row, are only tested.
+**A stack skips no ancestor.** It's proved that its rows run from the touched song back to the machine or the whistle. Each row is one bird's unbroken run of the same tiles, rightly counted, and was copied from the next with at most one tile changed. Every row is on the page or counted in a fold, and is placed straight beneath the last. The proof stops at those places: coloring the tiles there, and that turning the pages reaches every row, are only tested.
 
 **Tiles stay put.** The wall is laid once, and its type gives no way to edit it. The bird's tail, the truck, the mist and the moon are all recolorings, and you can see the outline of an absent bird in the grout. Words and buttons are ordinary HTML.
 
 It's proved that no two tiles overlap, and that recoloring changes the picture only inside tiles that were given a new color. If it's told truly what was showing, it leaves every tile in its color, pixel for pixel as on a fresh wall. The compiler lets no file but `canvas.stet` draw on a canvas. The rest of the rule is only tested:
 
-- `test/recoloring.py` opens the built page in four windows, and looks at twelve moments in all, which include night, mist, rain and a stack. The canvas may only be handed a whole image, and each of its 2.3 million pixels has to show its own tile's one color. A screenshot has to match that of the same canvas with no styles, so nothing may cover, blur, tint or move it. Styles may animate only words and controls.
+- `test/recoloring.py` opens the built page in four windows, and looks at fourteen moments in all, which include night, mist, rain, a stack and a tune being made. The canvas may only be handed a whole image, and each of its 2.3 million pixels has to show its own tile's one color. A screenshot has to match that of the same canvas with no styles, so nothing may cover, blur, tint or move it. Styles may animate only words and controls.
 - `styles.tests` reads both style sheets. A rule that names the canvas, the wall or a layer over it may only size and place it, whichever window it's for.
 - `canvas.tests` checks that the colors are the right ones after many recolorings, on a lattice of some 4,000 pixels.
 
@@ -58,6 +60,11 @@ The proofs are about calls that return, so they don't show that the page never p
 These are only tested:
 
 - By year 30 the jackhammer has exactly one orange square, and at least ten green ones.
+- A whistle changes no other song, swap or rain, and moves no other ribbon. Three seeds are pinned to the first 200 days that they told before anyone could whistle.
+- The same seed and whistle tell the same story, whether it's from the address or after other whistles.
+- Each bird sings the whistle once a day, after his machines. The first copy is exact, and violet is the first to be swapped.
+- The beats, their buttons and the address do what "Whistling" says, and a whistle that breaks its rules isn't read.
+- A bird's wing is plainly unlike his teacher's, and the same on both perches.
 - The bird on the mound sings at every dawn that's shown, and most in winter. A young bird copies him.
 - A bird is wholly on the wall at every beat that he sings, copies or borrows from.
 - No song is seen to start before the ones that it copies have finished, and a bird's song sets out from his beak.
@@ -70,6 +77,7 @@ These are only tested:
 - A phone on its side shows the wall's full height, the words and the controls together, with a stack open or not. That's any window from 608 pixels wide, and from 336 to 480 high. A shorter one scrolls.
 - From 360 pixels wide, each bird's song comes to rest wholly on the screen, with his head in sight, and is at least 24 pixels high to touch. The slider lands on the day's last song and its singer.
 - From 360 pixels wide, a stack's labels are whole through year 30, in type of at least 10 pixels, and clear of its tiles.
+- From 360 pixels wide and 336 high, the tune's tiles, the beats and their buttons show together, and each beat is at least 24 pixels square. On the fullest day, no two of the twelve ribbons or their buttons overlap.
 - In a hurry, songs are heard one at a time, and at the ordinary pace all of them are.
 - Each tile sounds on its own beat, and rests are silent. Nobody has judged the sound by ear.
 
@@ -78,18 +86,24 @@ These are only tested:
 - The page shows five days of the first year. After that it shows one day a year, each a season later than the last.
 - The crew has a chainsaw too, in crimson.
 - A young bird spends four years on the log, and then six on the mound. Being in the gully on a day counts as hearing all of that day's sounds, so birds come and go in the night, when nothing sounds.
-- In a stack, one bird's unchanged retellings share a row, which says how many there were if the screen has room. A line of more than 26 rows is folded into pages, each of which ends at the machine.
+- In a stack, one bird's unchanged retellings share a row, which says how many there were if the screen has room. A line of more than 26 rows is folded into pages, each of which ends at the machine or the whistle.
 - Green tiles hold still in a stack, since still rows are easier to compare.
+- Years past a whistle are counted by the date, so one from any day of year 1 is thirty years old in year 31. Its violet wears away evenly, and is down to one tile by 25 years on. After that, its other tiles are still swapped now and then.
+- While a tune is being made, the gully is dimmed and its songs can't be touched. **Take it back** shows only if there's a whistle, and lands at that day's noon.
+- Past day 999, **Whistle** still opens the beats, so that a whistle can be taken back. Its tooltip and the line under the beats say why it's too late for a new one.
+- Whistling, or taking it back, drops anything else that was in the address. An address with a whistle and no seed gets a story by chance. One whose whistle can't be read is left as it is, and the page says so during the crew's two days.
+- The whistle's two captions take the place of those days' usual ones, but still tell of a handover on the day after.
+- Wings go chestnut, blue, gold, wine, teal and ivory, and then round again. On an upright phone they're mostly off the screen until the wall is slid.
 - At 360 pixels wide a label has 117 pixels, and the longest through year 30 takes 108 in a font as wide as Arial. By their widths, all of them fit through year 120. After that, one such as "Sassafras 3, years 124–126" loses a letter or two until the wall is slid.
 
 ## The code
 
 | In site/src | |
 |-|-|
-| `rules/` | Songs, birds, the chronicle of all that has sounded, and the story that fills it. Start with `chronicle.stet`. |
+| `rules/` | Songs, birds, the whistle and its code, the chronicle of all that has sounded, and the story that fills it. Start with `chronicle.stet`. |
 | `mosaic/` | How tiles are shaped, cut, set and recolored. |
 | `scene/` | Where the gully's tiles lie, and what color each is at a given moment. |
 | `audio/` | The sound of each tile. |
 | The rest | The page's state in `player.stet`, its words and its views. |
 
-The page uses Stet's look, icons and tooltips. It leaves out widgets/dialog, since the ancestors belong on the wall's own tiles. It leaves out extra/zoomable, since a phone needs only to slide one way, at a size where songs can be touched. Escape is its only shortcut, which is too little for widgets/shortcuts.
+The page uses Stet's look, icons and tooltips. It leaves out widgets/dialog, since the ancestors and the tune belong on the wall's own tiles, and the beats mustn't cover them. It leaves out widgets/toasts, since on a phone a toast would cover the wall or the controls, and the line under the caption is free to say that a whistle couldn't be read. It leaves out extra/zoomable, since a phone needs only to slide one way, at a size where songs can be touched. Escape is its only shortcut, which is too little for widgets/shortcuts.
