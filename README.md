@@ -17,6 +17,15 @@ Each visit tells a different story, unless the address has a seed, such as `?see
     stet prove
     stet release         # writes the site to site/dist
 
+## A young bird's first day
+
+- Once the bird on the mound has finished, the newcomer tries the reversing truck, once. He copies it as it was last sung on the mound, and never swaps a tile. It's a song like any other, and rests where his first song of the day always does.
+- As it begins, the caption changes from "has come to listen" to "tries the reversing truck", until the day ends. The whistle's two captions take the place of both.
+- From his second day on he learns from his elder, so nobody ever copies a first try. He leaves the whistle until then, and a visitor's whistle is still the last sound of its day.
+- **A bird who comes in summer only listens.** The truck isn't sung in summer, and a bird sings only what he has heard. That's every second bird: Myrtle, Sassafras, Banksia and so on. Bracken, in year 7, is the first to have a try.
+
+**An open question for the owner:** should a summer bird try something that he did hear, such as the chainsaw? The ticket names only the truck. He's left silent, since a song can be added later, but can't be taken out of stories that people have sent each other.
+
 ## Whistling
 
 - **Whistle** opens twelve beats, which hold the story's whistle, or else rests. The story waits, and the wall shows the tune as it's made. A press steps a beat through low, middle, high and rest, and the three notes are violets. **Hear it** plays the tune, and **Cancel** or Escape changes nothing.
