@@ -59,12 +59,12 @@ test "the song is still handed down after a thousand years" {
   expect songs_by(chronicle, birds.elder(1003), 1003) == 3
 }
 
-// Every sound but the whistle, with who sang it, what he copied and what he swapped. A telling is
-// named by its place in this list, so that it doesn't matter what lies between.
-fn without_whistle(chronicle: Chronicle) -> List<Text> {
+// Each sound that's kept, with who sang it, what he copied and what he swapped. A telling is named
+// by its place in this list, so that it doesn't matter what lies between.
+fn transcript(chronicle: Chronicle, is_kept: fn(Telling) -> Bool) -> List<Text> {
   var places = Map<Int, Int>(), lines = List<Text>()
   for id, telling in chronicle.tellings {
-    if telling.song.sound == :whistle { continue }
+    if not is_kept(telling) { continue }
     places[id] = lines.size
     var line = "{telling.day} {telling.song.tiles.map(tone => tone.name).join(",")}"
     if telling.retelling is some(told) { line.add(" {told.bird} {places[told.parent]}") }
@@ -78,6 +78,10 @@ fn without_whistle(chronicle: Chronicle) -> List<Text> {
   lines
 }
 
+fn without_whistle(chronicle: Chronicle) -> List<Text> {
+  transcript(chronicle, telling => telling.song.sound != :whistle)
+}
+
 fn fingerprint(lines: [Text]) -> u32 {
   var hash: u32 = 0
   for byte in lines.join("\n").bytes { hash = hash *% 31 +% u32(byte) }
@@ -88,6 +92,19 @@ fn fingerprint(lines: [Text]) -> u32 {
 test "a seed tells the story that it told before anyone could whistle" {
   expect [0, 7, 999_999].map(seed => fingerprint(without_whistle(told_through(seed, 200))))
     == [132_246_255, 1_184_908_376, 1_901_408_656]
+}
+
+// Nor must these. The whistles come before, on and just before a young bird's first day.
+test "a seed and a whistle tell every song that they told before a young bird had a first try" {
+  links: List<(Int, Text)> = [
+    (7, "5-103200312010"), (7, "10-103200312010"), (0, "9-111111111111"), (42, "4-000010203000"),
+  ]
+  prints = links.map(((seed, code)) => {
+    whistled = whistle.from_code(code) else panic("it wasn't read")
+    fingerprint(transcript(told_through(seed, 200, whistled: whistled), _ => true))
+  })
+
+  expect prints == [1_228_478_582, 823_773_345, 3_073_784_630, 2_396_919_031]
 }
 
 // A tune of so many notes, which fall on any beats.
