@@ -56,8 +56,9 @@ test "a bird who comes after the visitor learns the whistle from his elder" {
   expect text_of(tab, "h2") == "Autumn, year 6" and tab.count(css(".song")) == 5
   expect whistle_at(tab) == "111111111111"
   skip_to(tab, 10)
-  expect song_titles(tab).last() == "The whistle, as Myrtle sings it"
-  expect not song_titles(tab).any(title => title.contains("Bracken"))
+  expect song_titles(tab)[8..]
+    == ["The whistle, as Myrtle sings it", "The reversing truck, as Bracken sings it"]
+  expect song_titles(tab).count(title => title.contains("Bracken")) == 1
   skip_to(tab, 11)
   tab.click("The whistle, as Bracken sings it")
   singers = tab.texts(css(".who"))

@@ -119,9 +119,14 @@ fn tell_dawn(
 
   rehearse_whistle(edit chronicle, day, birds.elder(day), whistled, edit whistle_rng)
 
-  // A young bird only listens on his first day. Then he tries the start of what he hears.
   youngster = birds.youngster(day) else return
-  if day == birds.arrival_day(youngster) { return }
+  if day == birds.arrival_day(youngster) {
+    // The truck isn't sung in summer, so a bird who comes then has never heard it.
+    if sounds.has(:truck) { have_first_try(edit chronicle, day, youngster) }
+    return
+  }
+
+  // From his second day on, he tries the start of what he hears.
   for sound in sounds[..min(2, sounds.size - 1)] {
     rehearse(edit chronicle, day, youngster, sound, edit rng)
   }
@@ -147,6 +152,11 @@ fn latest_lesson(chronicle: Chronicle, bird: Int, sound: Sound) -> Int {
   chronicle.tellings.find_last_where(telling => {
     telling.song.sound == sound and (telling.retelling?.bird else bird) <= bird
   }) else fail Refusal.never_heard
+}
+
+// It draws no random numbers, so that it leaves every other song as it was.
+fn have_first_try(edit chronicle: Chronicle, day: Int, bird: Int) {
+  chronicle.retell(day, Retelling { bird, parent: latest_lesson(chronicle, bird, :truck) })
 }
 
 fn rehearse(edit chronicle: Chronicle, day: Int, bird: Int, sound: Sound, edit rng: Rng) {

@@ -29,7 +29,9 @@ test "he sings at every dawn after the first, and most in winter" (seed: u32) {
   expect counts == [0, 3, 6, 3, 2, 3, 6, 3, 2, 3, 6, 3, 2]
 }
 
-test "a young bird listens for a day, and then copies that morning's songs" (seed: u32) {
+test "a bird who comes in summer listens for a day, and then copies that morning's songs" (
+  seed: u32,
+) {
   chronicle = told_through(seed, 7)
   expect [4, 5, 6, 7].map(day => songs_by(chronicle, 1, day)) == [0, 2, 2, 2]
   for telling in chronicle.tellings {
@@ -37,6 +39,33 @@ test "a young bird listens for a day, and then copies that morning's songs" (see
       lesson = chronicle.tellings[retelling.parent]
       expect lesson.day == telling.day and lesson.retelling?.bird == 0
     }
+  }
+}
+
+// Its singer was nowhere in the gully the day before.
+fn is_by_newcomer(telling: Telling) -> Bool {
+  telling.retelling is some(told) and not birds.is_in_gully(told.bird, telling.day - 1)
+}
+
+test "a bird who comes in winter tries the mound's last truck exactly, and nobody copies that" (
+  seed: u32,
+  tune: u32?,
+) {
+  tellings = told_through(seed, 60, whistled: tune.map(number => whistle_for(number))).tellings
+  tries = tellings.filter(is_by_newcomer)
+  expect tries.map(told => (told.day, told.retelling?.bird else -1))
+    == [(10, 2), (22, 4), (34, 6), (46, 8), (58, 10)]
+  for told in tries {
+    Retelling { bird, parent, loan } = told.retelling else panic("nobody sang it")
+    last_on_mound = tellings.find_last_where(sung => {
+      sung.day == told.day and sung.song.sound == :truck and sung.retelling?.bird == bird - 1
+    })
+
+    expect last_on_mound == parent and told.song == tellings[parent].song and loan is none
+  }
+
+  for told in tellings.filter_map(telling => telling.retelling) {
+    expect not is_by_newcomer(tellings[told.parent])
   }
 }
 
@@ -88,9 +117,13 @@ fn fingerprint(lines: [Text]) -> u32 {
   hash
 }
 
+fn without_first_tries(chronicle: Chronicle) -> List<Text> {
+  transcript(chronicle, telling => not is_by_newcomer(telling))
+}
+
 // Links have been shared, so these numbers must never change.
-test "a seed tells the story that it told before anyone could whistle" {
-  expect [0, 7, 999_999].map(seed => fingerprint(without_whistle(told_through(seed, 200))))
+test "a seed tells every song that it told before anyone could whistle" {
+  expect [0, 7, 999_999].map(seed => fingerprint(without_first_tries(told_through(seed, 200))))
     == [132_246_255, 1_184_908_376, 1_901_408_656]
 }
 
@@ -101,7 +134,7 @@ test "a seed and a whistle tell every song that they told before a young bird ha
   ]
   prints = links.map(((seed, code)) => {
     whistled = whistle.from_code(code) else panic("it wasn't read")
-    fingerprint(transcript(told_through(seed, 200, whistled: whistled), _ => true))
+    fingerprint(without_first_tries(told_through(seed, 200, whistled: whistled)))
   })
 
   expect prints == [1_228_478_582, 823_773_345, 3_073_784_630, 2_396_919_031]
@@ -152,6 +185,8 @@ fn expected_order(whistle_day: Int, day: Int) -> List<Text> {
   if birds.youngster(day) is some(young) and birds.youngster(day - 1) == young {
     order += List.filled(if songs == 2 { 1 } else { 2 }, "{young} machine")
     if day > whistle_day { order.push("{young} whistle") }
+  } else if birds.youngster(day) is some(newcomer) and songs > 2 {
+    order.push("{newcomer} machine")
   }
 
   if day < 2 { order += List.filled(3, "real machine") }
