@@ -22,6 +22,12 @@ pub fn tally(chronicle: Chronicle, timetable: Timetable, seconds: F32) -> Text {
   "{left} of the jackhammer’s {Song(:jackhammer).count_from(:jackhammer)} orange squares left"
 }
 
+fn has_begun_singing(chronicle: Chronicle, timetable: Timetable, seconds: F32, bird: Int) -> Bool {
+  timetable.cues.any(cue => {
+    cue.start <= seconds and chronicle.tellings[cue.id].retelling?.bird == bird
+  })
+}
+
 pub fn caption(chronicle: Chronicle, timetable: Timetable, seconds: F32) -> Text {
   day = timetable.day
   elder = birds.name(birds.elder(day))
@@ -57,6 +63,10 @@ pub fn caption(chronicle: Chronicle, timetable: Timetable, seconds: F32) -> Text
 
   if birds.youngster(day) is some(bird) {
     if day == birds.arrival_day(bird) {
+      if has_begun_singing(chronicle, timetable, seconds, bird) {
+        return "{birds.name(bird)}, the newcomer, tries the reversing truck."
+      }
+
       return "A young bird, {birds.name(bird)}, has come to listen."
     }
 

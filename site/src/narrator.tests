@@ -51,3 +51,33 @@ test "it still tells of a handover on the day after the whistle" {
   expect caption_at_noon(told_through(8, whistled: whistle_on(7)), 8)
     == "Wattle is gone. Myrtle takes the mound, and sings the visitor’s whistle."
 }
+
+fn captions_on(chronicle: Chronicle, day: Int, moments: [F32]) -> List<Text> {
+  moments.map(seconds => caption(chronicle, Timetable(chronicle, day), seconds))
+}
+
+test "a first try is told from when it begins until the end of its day" {
+  // Myrtle's whistle puts it off by a turn.
+  (whistle_day, start) = each<(Int?, F32)>((none, 11), (5, 12.5))
+  told = told_through(11, whistled: whistle_day.map(day => whistle_on(day)))
+  expect captions_on(told, 10, [0, start - 0.01])
+    == List.filled(2, "A young bird, Bracken, has come to listen.")
+  expect captions_on(told, 10, [start, start + 4, Timetable(told, 10).length])
+    == List.filled(3, "Bracken, the newcomer, tries the reversing truck.")
+  expect captions_on(told, 11, [0]) == ["Bracken learns the roadworks as Myrtle tells them."]
+}
+
+test "the whistle's captions hold all through a day with a first try" {
+  (whistle_day, words) = each(
+    (10, "A visitor has come to whistle a tune. Myrtle listens."),
+    (9, "Myrtle remembers the visitor’s whistle, and sings it back."),
+  )
+
+  told = told_through(10, whistled: whistle_on(whistle_day))
+  expect captions_on(told, 10, [0, 11, 12.5, 24]).all(shown => shown == words)
+}
+
+test "a bird who comes in summer is said to listen all day" {
+  expect captions_on(told_through(16), 16, [0, 5, 15])
+    == List.filled(3, "A young bird, Sassafras, has come to listen.")
+}
