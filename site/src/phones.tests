@@ -152,6 +152,21 @@ test "on an upright phone, Wattle is seen to sing in the winter of year 3, and M
   watch_morning(tab, 6, width, height)
 }
 
+test "on a phone, Lichen's first try is wholly in sight with his head, and can be touched" {
+  set_time_limit(120s)
+  (width, height) = each((360, 740), (844, 390))
+  tab = open_paused(width: width, height: height, has_touch_screen: true)
+  skip_to(tab, 22)
+  expect text_of(tab, "h2") == "Winter, year 19" and tab.count(css(".song")) == 8
+  sung = noon_of(22).ribbons.last() else panic("the day is silent")
+  expect_song_and_singer(tab, sung, width, height)
+  tab.tap(css("#song-{sung.id}"))
+  wait(1s)
+  expect text_of(tab, ".caption") == "The reversing truck, as Lichen sings it"
+  expect text_of(tab, ".aside") == "24 retellings, 5 birds and 4 swaps away from the machine."
+  expect_whole_labels(tab, Stack(told_through(22), sung, 0), width, height)
+}
+
 // The seasons come round in four days and the birds in six, so these are all the kinds of day.
 const last_new_kind_of_day = 13
 
@@ -176,8 +191,8 @@ test "the slider lands on any day's last song and its singer, wherever the wall 
 test "as any day plays, each bird's song comes to rest in sight, with his head" {
   set_time_limit(240s)
 
-  // These have the crew, a winter alone, and a summer with a young bird.
-  day = each(1, 2, 12)
+  // These have the crew, a winter alone, a first try, and a summer with a young bird.
+  day = each(1, 2, 10, 12)
   var rng = random.new(day)
   (width, height) = any_upright_window(edit rng)
   watch_morning(open_paused(width: width, height: height), day, width, height)

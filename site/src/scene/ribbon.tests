@@ -62,8 +62,8 @@ test "each beat of a ribbon comes to rest on exactly one tile of the wall" {
 }
 
 test "a bird's song sets out from his own beak, and nothing of it shows before then" {
-  (bird, perch) = each((0, Perch.mound), (1, Perch.log))
-  sung = ribbons_on(7, 5).first_where(hung => hung.telling.retelling?.bird == bird)
+  (day, bird, perch) = each((5, 0, Perch.mound), (5, 1, Perch.log), (10, 2, Perch.log))
+  sung = ribbons_on(7, day).first_where(hung => hung.telling.retelling?.bird == bird)
     else panic("he didn't sing")
   beak = grid.cell_at(perch.beak())
   var tints = Air()
