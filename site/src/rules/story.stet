@@ -27,6 +27,8 @@ pub type Story {
   claim is_ready_for(@chronicle.tellings, @days)
   claim follows(@chronicle.tellings, @whistled, @days)
   claim is_whistle_alive(@chronicle.tellings, @whistled, @days)
+  claim keeps_try_rules(@chronicle.tellings, @days)
+  claim every day in 0..@days { has_due_try(@chronicle.tellings, day) }
 
 pub fn Story.new(seed: Int, whistled: Whistle? = none) -> Story {
   claim result.seed == seed and result.whistled == whistled
@@ -73,9 +75,11 @@ fn tell_day(
   proved require is_ready_for(chronicle.tellings, day)
   proved require follows(chronicle.tellings, whistled, day)
   proved require is_whistle_alive(chronicle.tellings, whistled, day)
+  proved require keeps_try_rules(chronicle.tellings, day)
   claim succeeds and is_ready_for(chronicle.tellings, day + 1)
   claim follows(chronicle.tellings, whistled, day + 1)
   claim is_whistle_alive(chronicle.tellings, whistled, day + 1)
+  claim keeps_try_rules(chronicle.tellings, day + 1) and has_due_try(chronicle.tellings, day)
   claim (old chronicle.tellings).is_prefix_of(chronicle.tellings)
 
   chronicle.ring_out(day, :creek)
@@ -105,7 +109,9 @@ fn tell_dawn(
   proved require 0 < day < chronicle.tellings.size and is_ready_for(chronicle.tellings, day)
   proved require follows(chronicle.tellings, whistled, day)
   proved require is_whistle_alive(chronicle.tellings, whistled, day)
+  proved require keeps_try_rules(chronicle.tellings, day)
   claim succeeds and ends_by(chronicle.tellings, day) and is_ready_for(chronicle.tellings, day + 1)
+  claim keeps_try_rules(chronicle.tellings, day + 1) and has_due_try(chronicle.tellings, day)
   claim follows(chronicle.tellings, whistled, day)
   claim if is_after(whistled, day) { was_kept_up(chronicle.tellings, :whistle, day) }
   claim (old chronicle.tellings).is_prefix_of(chronicle.tellings)
@@ -156,13 +162,24 @@ fn latest_lesson(chronicle: Chronicle, bird: Int, sound: Sound) -> Int {
 
 // It draws no random numbers, so that it leaves every other song as it was.
 fn have_first_try(edit chronicle: Chronicle, day: Int, bird: Int) {
+  proved require ends_by(chronicle.tellings, day) and day == birds.arrival_day(bird) and bird > 0
+  proved require has_lesson(chronicle.tellings, bird, :truck, day)
+  proved require keeps_try_rules(chronicle.tellings, day)
+  claim succeeds and keeps_try_rules(chronicle.tellings, day + 1)
+  claim chronicle.tellings.last() is some(sung)
+    and chronicle.tellings == old chronicle.tellings + [sung]
+    and sung.day == day
+    and sung.song.sound == :truck
+    and sung.retelling?.bird == bird
+
   chronicle.retell(day, Retelling { bird, parent: latest_lesson(chronicle, bird, :truck) })
 }
 
 fn rehearse(edit chronicle: Chronicle, day: Int, bird: Int, sound: Sound, edit rng: Rng) {
   proved require ends_by(chronicle.tellings, day) and birds.is_in_gully(bird, day)
-  proved require has_lesson(chronicle.tellings, bird, sound, birds.arrival_day(bird))
-  claim succeeds
+  proved require has_lesson(chronicle.tellings, bird, sound, birds.arrival_day(bird) + 1)
+  proved require keeps_try_rules(chronicle.tellings, day)
+  claim succeeds and keeps_try_rules(chronicle.tellings, day)
   claim chronicle.tellings.last() is some(sung)
     and chronicle.tellings == old chronicle.tellings + [sung]
     and sung.day == day
@@ -194,7 +211,9 @@ fn rehearse_whistle(
     birds.arrival_day(bird) < day and has_lesson(chronicle.tellings, bird, :whistle, day - 1)
   }
 
+  proved require keeps_try_rules(chronicle.tellings, day)
   claim succeeds and follows(chronicle.tellings, whistled, day)
+  claim keeps_try_rules(chronicle.tellings, day)
   claim if is_after(whistled, day) {
     chronicle.tellings.last() is some(sung)
       and chronicle.tellings == old chronicle.tellings + [sung]
@@ -323,6 +342,43 @@ spec fn is_in_step(told: Telling, original: Whistle) -> Bool {
   told.song.tune == original.tune
     and (if told.retelling is none { told.day == original.day } else { told.day > original.day })
     and 0 <= most_violet(original, told.day) - told.song.count_from(:whistle) <= 1
+}
+
+// Anything that a bird sings on the day that he comes.
+spec fn is_first_try(told: Telling) -> Bool {
+  told.retelling is some(retelling) and told.day == birds.arrival_day(retelling.bird)
+}
+
+// Each first try so far was before `day`, and was an exact copy and its bird's only one. Nobody has
+// copied any of them.
+spec fn keeps_try_rules(tellings: [Telling], day: Int) -> Bool {
+  every id in 0..tellings.size {
+    if tellings[id].retelling is some(retelling) {
+      not is_first_try(tellings[retelling.parent])
+        and if is_first_try(tellings[id]) { tellings[id].day < day and is_proper_try(tellings, id) }
+    }
+  }
+}
+
+// It's the last truck that was sung on the mound before it, which was that same morning.
+spec fn is_proper_try(tellings: [Telling], id: Int) -> Bool {
+  Telling { day, song, retelling } = tellings[id]
+  Retelling { bird, parent, loan } = retelling else return false
+  song.sound == :truck
+    and song == tellings[parent].song
+    and loan is none
+    and tellings[parent].day == day
+    and tellings[parent].retelling?.bird == birds.elder(day)
+    and (every between in parent + 1..id { tellings[between].song.sound != :truck })
+    and every earlier in 0..id { tellings[earlier].retelling?.bird != bird }
+}
+
+// A bird who comes on this day sings on it, unless it's summer.
+spec fn has_due_try(tellings: [Telling], day: Int) -> Bool {
+  bird = birds.youngster(day) else return true
+  if day == birds.arrival_day(bird) and calendar.season(day) != :summer {
+    any told in tellings { told.day == day and told.retelling?.bird == bird }
+  }
 }
 
 // Whoever sings it, violet wears away gradually, and down to just one tile.
