@@ -48,6 +48,7 @@ These are proved of every song that's recorded, whatever the seed and the whistl
 - **Machines sound only in the first autumn.**
 - **The visitor whistles once at most.** Every bird's whistle comes from that tune, and is sung on a later day.
 - **Violet wears away in time.** Whoever sings the whistle, it has over half of its violet tiles until five years on, and exactly one from thirty years on. That it's sung at every dawn is only tested.
+- **A first try is an exact copy, and a bird has one at most.** It's the last reversing truck that was sung on the mound before it, that same morning. Every young bird has one unless he comes in summer, and nobody ever copies one. That it waits until the bird on the mound has finished is only tested.
 - **Nothing honest is refused.** The chronicle accepts every copy and every swap that keeps these rules and comes in order, and the story never offers it one that doesn't. As the story goes on, what has been told is never rewritten. Whistling, or taking it back, tells those days again from the start.
 
 It's also proved that a day's ribbons hold just the songs that were recorded on that day. Coloring the wall from them is only tested.
@@ -69,7 +70,9 @@ The proofs are about calls that return, so they don't show that the page never p
 These are only tested:
 
 - By year 30 the jackhammer has exactly one orange square, and at least ten green ones.
-- A whistle changes no other song, swap or rain, and moves no other ribbon. Three seeds are pinned to the first 200 days that they told before anyone could whistle.
+- A whistle changes no other song, swap or rain, and moves no other ribbon.
+- A first try changes no other song, swap or rain. Leaving out first tries, three seeds, and four addresses with a whistle, are pinned to the first 200 days that they told before there were any.
+- A first try comes after all of the elder's songs and before a visitor's whistle, and the caption changes as it begins.
 - The same seed and whistle tell the same story, whether it's from the address or after other whistles.
 - Each bird sings the whistle once a day, after his machines. The first copy is exact, and violet is the first to be swapped.
 - The beats, their buttons and the address do what "Whistling" says, and a whistle that breaks its rules isn't read.
