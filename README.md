@@ -39,25 +39,23 @@ Each bird has a wing color that's plainly unlike his teacher's, and keeps it fro
 
 ## Its rules
 
-These are proved of every song that's recorded, whatever the seed and the whistle, and however long the story runs.
+The page keeps a record of every sound in the gully, and draws from that. These rules are proved of the record, whatever the seed and the whistle, and however long the story runs. That the wall, the words and the sound follow the record is only tested.
 
-- **A bird sings only what he has heard.** His song copies an earlier one from a day when he was in the gully. A swapped tile comes from the creek or the rain on such a day. So only the first bird ever copies a machine itself, and no song takes a tile from another machine or from the whistle.
-- **Each retelling changes at most one tile.**
+- **A bird sings only what he has heard.** He copies an earlier song, from a day when he was in the gully. A swapped tile comes from the creek or the rain on such a day. So only the first bird ever copies a machine itself, and no song takes a tile from another machine or from the whistle.
+- **Each retelling changes at most one tile** of the song that it copies.
 - **The original rhythm always survives.** Every song has its rests just where the machine or the visitor had them.
 - **A song keeps at least one of its machine's tiles,** and a whistle at least one violet.
 - **Machines sound only in the first autumn.**
 - **The visitor whistles once at most.** Every bird's whistle comes from that tune, and is sung on a later day.
-- **Violet wears away in time.** Whoever sings the whistle, it has over half of its violet tiles until five years on, and exactly one from thirty years on. That it's sung at every dawn is only tested.
-- **A first try is an exact copy, and a bird has one at most.** It's the last reversing truck that was sung on the mound before it, that same morning. Every young bird has one unless he comes in summer, and nobody ever copies one. That it waits until the bird on the mound has finished is only tested.
-- **Nothing honest is refused.** The chronicle accepts every copy and every swap that keeps these rules and comes in order, and the story never offers it one that doesn't. As the story goes on, what has been told is never rewritten. Whistling, or taking it back, tells those days again from the start.
+- **Violet wears away in time.** Whoever sings the whistle, it keeps over half of its violet tiles for five years, and has exactly one from thirty years on. That it's sung at every dawn is only tested.
+- **A first try is an exact copy, and a bird has one at most.** It copies the last reversing truck that was sung on the mound before it, that same morning. Every young bird has one unless he comes in summer, and nobody ever copies one. That it waits until the bird on the mound has finished is only tested.
+- **No honest song is refused.** The record takes any copy or swap that keeps these rules and comes in order, and it never has to refuse one of the story's.
+- **Playing on never rewrites the past.** Only whistling, or taking it back, tells the story again, and then nothing is left of the old whistle. That the other songs come out as before is only tested.
+- **A day's ribbons are just the songs that were recorded on that day.**
 
-It's also proved that a day's ribbons hold just the songs that were recorded on that day. Coloring the wall from them is only tested.
+**A stack skips no ancestor.** It's proved that its rows run from the song back to the machine or the whistle, each straight beneath the last. A row stands for the times running that one bird sang the same tiles, and differs from the row beneath by one tile at most. In a long stack, each row is either on the page or counted in a fold, such as "22 earlier versions…". It's only tested that turning the pages reaches every row, and that the labels give the right names, years and counts.
 
-**A stack skips no ancestor.** It's proved that its rows run from the touched song back to the machine or the whistle. Each row is one bird's unbroken run of the same tiles, rightly counted, and was copied from the next with at most one tile changed. Every row is on the page or counted in a fold, and is placed straight beneath the last. The proof stops at those places: coloring the tiles there, and that turning the pages reaches every row, are only tested.
-
-**Tiles stay put.** The wall is laid once, and its type gives no way to edit it. The bird's tail, the truck, the mist and the moon are all recolorings, and you can see the outline of an absent bird in the grout. Words and buttons are ordinary HTML.
-
-It's proved that no two tiles overlap, and that recoloring changes the picture only inside tiles that were given a new color. If it's told truly what was showing, it leaves every tile in its color, pixel for pixel as on a fresh wall. The compiler lets no file but `canvas.stet` draw on a canvas. The rest of the rule is only tested:
+**Tiles stay put.** It's proved that no two tiles overlap, and that recoloring changes the picture only inside tiles that were given a new color. It's also proved to leave every tile in its color, with no trace of earlier pictures, so long as the page remembers rightly which colors were showing. The compiler lets nothing edit a wall once it's laid, and no file but `canvas.stet` draw on a canvas. That the page lays just one wall, and shows it with nothing added, is only tested:
 
 - `test/recoloring.py` opens the built page in four windows, and looks at fourteen moments in all, which include night, mist, rain, a stack and a tune being made. The canvas may only be handed a whole image, and each of its 2.3 million pixels has to show its own tile's one color. A screenshot has to match that of the same canvas with no styles, so nothing may cover, blur, tint or move it. Styles may animate only words and controls.
 - `styles.tests` reads both style sheets. A rule that names the canvas, the wall or a layer over it may only size and place it, whichever window it's for.
@@ -65,7 +63,7 @@ It's proved that no two tiles overlap, and that recoloring changes the picture o
 
 The check stops there. It misses a mark that's made only at some other moment, and a style for some other window that reaches the wall by another name, or from a third sheet. The screenshots leave out the frame's edge and corners, and the words of a stack's labels, and are taken with no tooltip or focus ring on the wall. To allow for Chromium's rounding, they let up to 2% of the wall differ by up to 16 levels in 255.
 
-The proofs are about calls that return, so they don't show that the page never panics. Indexes and sums that aren't proved safe are checked as it runs.
+None of the proofs shows that the page never stops with an error. Indexes and sums that aren't proved safe are checked as it runs.
 
 These are only tested:
 
