@@ -24,15 +24,13 @@ Each visit tells a different story, unless the address has a seed, such as `?see
 - From his second day on he learns from his elder, so nobody ever copies a first try. He leaves the whistle until then, and a visitor's whistle is still the last sound of its day.
 - **A bird who comes in summer only listens.** The truck isn't sung in summer, and a bird sings only what he has heard. That's every second bird: Myrtle, Sassafras, Banksia and so on. Bracken, in year 7, is the first to have a try.
 
-**An open question for the owner:** should a summer bird try something that he did hear, such as the chainsaw? The ticket names only the truck. He's left silent, since a song can be added later, but can't be taken out of stories that people have sent each other.
-
 ## Whistling
 
 - **Whistle** opens twelve beats, which hold the story's whistle, or else rests. The story waits, and the wall shows the tune as it's made. A press steps a beat through low, middle, high and rest, and the three notes are violets. **Hear it** plays the tune, and **Cancel** or Escape changes nothing.
 - **Whistle it** needs three notes, and a day no later than 999, which is in year 996. The whistle becomes the last sound of the day that's showing, and the story plays on from there, or shows that noon if it's paused. The slider then reaches thirty years past it.
 - At every later dawn the bird on the mound sings it once, after his machines, and the very first copy is exact. A young bird copies that morning's version after his own machines, except on his first day.
 - Now and then a retelling takes a tile from the creek or the rain, and violet goes first. On the mound, over half of the violet is left five years on, and exactly one tile thirty years on, which is never lost.
-- A story has one whistle at most. A new one replaces the old as if that had never been, and **Take it back** removes it. Neither changes any other song, swap or rain.
+- A story has one whistle at most. A new one replaces the old as if that had never been, and **Take it back** removes it. Either way the old one is gone, unless its address was saved. Neither changes any other song, swap or rain.
 - Whistling puts the seed and the whistle in the address, as in `?seed=7&whistle=5-103200312010`. That's the day, counted from 0, and then the beats, with 0 for a rest and 1 to 3 for low to high. Such an address opens at noon of that day. If the whistle is malformed or breaks these rules, the page opens without one, and says so.
 
 Each bird has a wing color that's plainly unlike his teacher's, and keeps it from log to mound.
