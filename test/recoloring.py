@@ -73,8 +73,7 @@ def screen_faults(tab, bare_tab):
 
 def open_tab(browser, width, height):
     tab = chromium.Tab(browser)
-    size = {"width": width, "height": height, "deviceScaleFactor": 1, "mobile": False}
-    tab.call("Emulation.setDeviceMetricsOverride", **size)
+    tab.resize(width, height)
     return tab
 
 

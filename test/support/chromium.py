@@ -34,10 +34,12 @@ def find_chromium():
 
 
 @contextlib.contextmanager
-def start():
+def start(has_scrollbars=False):
     with tempfile.TemporaryDirectory(ignore_cleanup_errors=True) as profile:
-        command = [find_chromium(), "--headless", "--remote-debugging-pipe", "--hide-scrollbars"]
+        command = [find_chromium(), "--headless", "--remote-debugging-pipe"]
         command += ["--disable-gpu", "--disable-background-networking", f"--user-data-dir={profile}"]
+        if not has_scrollbars:
+            command.append("--hide-scrollbars")
         if os.environ.get("STET_NO_BROWSER_SANDBOX") == "1":
             command.append("--no-sandbox")
 
@@ -70,6 +72,10 @@ class Tab:
             assert waiting, "Chromium has stopped"
             message += pipe.read(waiting.find(b"\0") + 1 or len(waiting))
         return json.loads(message[:-1])
+
+    def resize(self, width, height):
+        size = {"width": width, "height": height, "deviceScaleFactor": 1, "mobile": False}
+        self.call("Emulation.setDeviceMetricsOverride", **size)
 
     def visit(self, address, first_script):
         self.call("Page.addScriptToEvaluateOnNewDocument", source=first_script)

@@ -1,0 +1,40 @@
+// Runs in the page before the page's own script. It works the controls, and measures what shows.
+{
+  const one = selector => document.querySelector(selector);
+  const all = selector => [...document.querySelectorAll(selector)];
+
+  // It's measured from the corner of the page, however that's scrolled.
+  const onPage = ({ x, y, width, height }) => ({ x: x + scrollX, y: y + scrollY, width, height });
+  const boxOf = element => onPage(element.getBoundingClientRect());
+
+  // These are where the letters are, even if they've run out of their element.
+  const linesOf = element => {
+    const words = document.createRange();
+    words.selectNodeContents(element);
+    return [...words.getClientRects()].map(onPage);
+  };
+
+  window.visitor = {
+    async arrive() {
+      while (!one("input")) await new Promise(requestAnimationFrame);
+    },
+
+    slideTo(day) {
+      one("input").value = day;
+      one("input").dispatchEvent(new Event("input", { bubbles: true }));
+    },
+
+    look() {
+      const { clientWidth, clientHeight, scrollWidth, scrollHeight } = document.documentElement;
+      return {
+        words: all("h2, .when p, .caption, .aside").map(element => element.textContent),
+        window: { x: 0, y: 0, width: clientWidth, height: clientHeight },
+        page: { x: 0, y: 0, width: scrollWidth, height: scrollHeight },
+        frame: boxOf(one(".frame")),
+        wall_width: boxOf(one("canvas")).width,
+        lines: all("hgroup > *, .caption, .aside").flatMap(linesOf),
+        controls: all("footer button, .years").map(boxOf),
+      };
+    },
+  };
+}
