@@ -1,16 +1,23 @@
 #!/usr/bin/env python3
 """Checks that the wall holds still as the words change, and that the words have room.
 
-It's a script because a page test's scrollbars take up no room.
+It's a script because a page test's scrollbars take up no room, and its font has one size.
 """
+import random
 import sys
 
 sys.dont_write_bytecode = True
 from support import chromium
-from support.visitor import open_paused
+from support.visitor import open_paused, set_device
 
 SITE = chromium.serve_site()
 faults = []
+
+# Between them, these days have the shortest words and the longest. Late birds have long names.
+STORIES = {
+    "?seed=7&whistle=7-103200312010": [0, 1, 2, 7, 8, 14, 22, 33],
+    "?seed=7&whistle=997-103200312010": [0, 997, 998, 1000, 1003],
+}
 
 
 def is_inside(box, outer):
@@ -18,11 +25,6 @@ def is_inside(box, outer):
         outer[start] <= box[start] <= outer[start] + outer[size] - box[size]
         for start, size in [("x", "width"), ("y", "height")]
     )
-
-
-def look_on_day(tab, day):
-    tab.run("visitor.slideTo", day)
-    return tab.run("visitor.look")
 
 
 def expect(where, looks, harm, is_harmless):
@@ -36,6 +38,11 @@ def expect_still_wall(where, looks):
         return look["frame"], look["wall_width"]
 
     expect(where, looks, "the wall moves", lambda look: place(look) == place(looks[0]))
+
+
+def expect_still_page(where, looks):
+    """A page that got shorter would pull the wall down, if it was scrolled to its end."""
+    expect(where, looks, "the page changes size", lambda look: look["page"] == looks[0]["page"])
 
 
 def expect_whole_page(where, looks):
@@ -52,12 +59,12 @@ def check_laptops():
     with open_paused(SITE, "?seed=7", 1366, 650) as tab:
         for size in [(1366, 650), (1024, 600), (1280, 632), (1366, 625), (1536, 730)]:
             tab.resize(*size)
-            looks = [look_on_day(tab, day) for day in range(34)]
+            looks = tab.run("visitor.tour", list(range(34)))
             expect_still_wall(size, looks)
             expect_whole_page(size, looks)
 
     with open_paused(SITE, "?seed=7&whistle=7-103200312010", 1366, 650) as tab:
-        looks = [look_on_day(tab, day) for day in [7, 8]]
+        looks = tab.run("visitor.tour", [7, 8])
         assert looks[1]["words"][2:] == [
             "Wattle is gone. Myrtle takes the mound, and sings the visitor’s whistle.",
             "Myrtle swaps a tile of the jackhammer for one from the creek.",
@@ -66,5 +73,38 @@ def check_laptops():
         expect_whole_page("1366x650 with a whistle", looks)
 
 
+def any_device(rng):
+    """Returns a width, a height, a font size, and whether there's a touch screen."""
+    width = rng.choice([360, rng.randint(361, 1023), 1024, rng.randint(1025, 2560)])
+    height = rng.choice([rng.randint(280, 599), 600, rng.randint(601, 900), rng.randint(901, 1400)])
+    return width, height, rng.choice([16, 16, 24, rng.randint(17, 23)]), rng.random() < 0.3
+
+
+def check_any_device():
+    rng = random.Random(1)
+    for query, days in STORIES.items():
+        with open_paused(SITE, query, 1280, 800) as tab:
+            for _ in range(60):
+                device = width, height, font, _ = any_device(rng)
+                set_device(tab, *device)
+                looks = tab.run("visitor.tour", days)
+                expect_still_page(device, looks)
+                looks += tab.run("visitor.tour", [rng.choice(days)], True)
+                expect_still_wall(device, looks)
+                if width >= 1024 and height >= 600 and font == 16:
+                    expect_whole_page(device, looks)
+
+
+def check_every_width():
+    """A line may wrap for one more digit, which shows only in a few widths."""
+    with open_paused(SITE, "?seed=7", 1280, 800) as tab:
+        for font in [16, 24]:
+            for width in range(300, 800, 6):
+                set_device(tab, width, 1000, font)
+                expect_still_wall((width, 1000, font), tab.run("visitor.tour", [0, 8]))
+
+
 check_laptops()
+check_any_device()
+check_every_width()
 sys.exit("\n".join(faults) or None)

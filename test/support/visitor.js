@@ -14,6 +14,8 @@
     return [...words.getClientRects()].map(onPage);
   };
 
+  const button = name => all("button").find(it => (it.ariaLabel ?? it.textContent) == name);
+
   window.visitor = {
     async arrive() {
       while (!one("input")) await new Promise(requestAnimationFrame);
@@ -22,6 +24,28 @@
     slideTo(day) {
       one("input").value = day;
       one("input").dispatchEvent(new Event("input", { bubbles: true }));
+    },
+
+    press: name => button(name).click(),
+
+    // Looks at each day. With `opens`, it also looks at its last song's stack, and at the beats.
+    async tour(days, opens) {
+      const looks = [];
+      const lookAfter = async step => {
+        await step();
+        looks.push(this.look());
+      };
+
+      for (const day of days) {
+        await lookAfter(() => this.slideTo(day));
+        if (!opens) continue;
+        await lookAfter(() => all(".song").at(-1).click());
+        await this.press("Back to the gully");
+        await lookAfter(() => this.press("Whistle"));
+        await this.press("Cancel");
+      }
+
+      return looks;
     },
 
     look() {

@@ -18,3 +18,10 @@ def open_paused(site, query, width, height):
         tab.visit(site + query, SCRIPT)
         tab.run("visitor.arrive")
         yield tab
+
+
+def set_device(tab, width, height, font=16, has_touch_screen=False):
+    """`font` is the browser's default size."""
+    tab.resize(width, height)
+    tab.call("Page.setFontSizes", fontSizes={"standard": font})
+    tab.call("Emulation.setTouchEmulationEnabled", enabled=has_touch_screen)
