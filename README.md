@@ -81,6 +81,7 @@ These are only tested:
 - Any two kinds of tile differ in color and in sound. The creek's tiles ripple while the story plays, and a song's other tiles hold still.
 - Mist, moonlight, rain, moss, the crew and the shaking tail all show in the picture.
 - Touching a song, at rest or in flight, opens its own ancestors. The labels, the counts and the controls do what they say.
+- The wall keeps its place and size as the words change, and as a stack or the beats open, though a narrow screen still slides to the day's songs. From 1024x600 up, with ordinary text, the wall, the words and the controls show together without scrolling. `test/layout.py` tries some 300 windows, with scrollbars that take up room.
 - In a small window, a touched song comes into view with as many ancestors as fit, and stays there when a phone is turned.
 - A phone on its side shows the wall's full height, the words and the controls together, with a stack open or not. That's any window from 608 pixels wide, and from 336 to 480 high. A shorter one scrolls.
 - From 360 pixels wide, each bird's song comes to rest wholly on the screen, with his head in sight, and is at least 24 pixels high to touch. The slider lands on the day's last song and its singer.
@@ -101,6 +102,7 @@ These are only tested:
 - Past day 999, **Whistle** still opens the beats, so that a whistle can be taken back. Its tooltip and the line under the beats say why it's too late for a new one.
 - Whistling, or taking it back, drops anything else that was in the address. An address with a whistle and no seed gets a story by chance. One whose whistle can't be read is left as it is, and the page says so during the crew's two days.
 - The whistle's two captions take the place of those days' usual ones, but still tell of a handover on the day after.
+- The words are beside the controls from 1280x800 up, and above them in a smaller window. Up to 960 pixels wide or 480 high, the page always has a scrollbar, so that one can't come and go.
 - Wings go chestnut, blue, gold, wine, teal and ivory, and then round again. On an upright phone they're mostly off the screen until the wall is slid.
 - At 360 pixels wide a label has 117 pixels, and the longest through year 30 takes 108 in a font as wide as Arial. By their widths, all of them fit through year 120. After that, one such as "Sassafras 3, years 124–126" loses a letter or two until the wall is slid.
 

@@ -14,15 +14,19 @@
 
 html, body { background: var(--night); }
 
-/* The wall is twice as wide as it's high, and as large as the window has room for. */
+/* The wall is twice as wide as it's high, and as large as the window has room for. Its place and
+   size depend on the window alone, and not on the words or on whether there's a scrollbar. */
 main {
+  --words: 4.5rem;
+  --footer: var(--words);
+  --width: min(100vw - 2rem, max(2 * (100dvh - 5.5rem - var(--footer)), 50rem));
   display: grid;
   grid-template-columns: minmax(0, 1fr);
   align-content: center;
   gap: 0.7rem;
-  width: min(100% - 2rem, max(200dvh - 19rem, 58rem));
+  width: var(--width);
   min-height: 100dvh;
-  margin: 0 auto;
+  margin: 0 0 0 calc(50vw - var(--width) / 2);
   padding-block: 0.5rem;
   background: none;
   color: var(--cream);
@@ -31,8 +35,13 @@ main {
 h1, h2, p { margin: 0; }
 h1, h2 { font: 400 1.5rem/1.2 var(--serif); }
 hgroup { display: grid; gap: 0; }
-hgroup p, .aside { color: var(--lichen); font-size: 0.85rem; }
+hgroup p, .when::after, .aside { color: var(--lichen); font-size: 0.85rem; }
 .when { text-align: right; }
+h2 { white-space: nowrap; }
+
+/* The longest tally lies unseen under the day's, so that the header is always the same size. */
+.when p, .when::after { grid-area: 2 / 1; font-variant-numeric: tabular-nums; }
+.when::after { content: attr(data-longest); visibility: hidden; }
 
 header, footer {
   display: flex;
@@ -41,17 +50,13 @@ header, footer {
   gap: 0.6rem 1.5rem;
 }
 
+footer { align-items: start; }
+
 .frame { border-radius: 6px; overflow: auto hidden; box-shadow: 0 0 0 1px var(--edge); }
 .slide-hint { display: none; margin-block: -0.4rem; color: var(--lichen); font-size: 0.7rem; text-align: center; }
 
-/* From 360 pixels wide, at least half of the wall is in the frame, which is room for a day's songs
-   and singers, or for a stack. Below 672 pixels, a stack's labels would run into each other. */
-.wall {
-  position: relative;
-  aspect-ratio: 2;
-  min-width: clamp(672px, min(198%, 200svh), 58rem);
-  container-type: inline-size;
-}
+/* Below 672 pixels, a stack's labels would run into each other. */
+.wall { position: relative; aspect-ratio: 2; min-width: 672px; container-type: inline-size; }
 
 canvas { display: block; width: 100%; height: 100%; }
 
@@ -59,10 +64,11 @@ canvas { display: block; width: 100%; height: 100%; }
 .floating-panel { pointer-events: none; }
 
 /* The words change as the story goes on, and mustn't move the wall when they do. */
-.words { display: grid; align-content: start; flex: 1; height: 3rem; }
+.words { display: grid; align-content: start; flex: 1; height: var(--words); }
 .caption { font: italic clamp(0.95rem, 1.3vw, 1.2rem)/1.35 var(--serif); }
 
 .controls, .years { display: flex; align-items: center; gap: 0.5rem; }
+.controls { min-height: 3rem; }
 .controls button { border: 1px solid var(--edge); background: none; color: inherit; }
 .controls button:hover { border-color: var(--lichen); }
 .controls button[aria-pressed="true"] { border-color: var(--orange); color: var(--orange); }
@@ -126,21 +132,34 @@ canvas { display: block; width: 100%; height: 100%; }
   background: var(--cream);
 }
 
-/* On a narrow screen the wall stays large enough to touch, and slides sideways. */
-@media (max-width: 60rem) {
-  main { width: 100%; }
-  header, footer { flex-wrap: wrap; padding-inline: 0.8rem; }
-  .frame { border-radius: 0; }
+/* Only a large window has room for the words beside the controls. */
+@media (width < 80rem), (height < 50rem) {
+  main { --words: 3.2rem; --footer: calc(var(--words) + 0.6rem + var(--control-height)); }
+  footer { flex-wrap: wrap; }
   .words { flex-basis: 100%; }
-  .controls, .years { flex: 1; }
+  .controls, .years { flex: 1; min-height: 0; }
   .years input { flex: 1; width: 4rem; }
 }
 
+/* On a small screen the wall stays large enough to touch, and slides sideways. From 360 pixels
+   wide, at least half of it is in the frame, which is room for a day's songs and singers, or for a
+   stack. There's no margin for a scrollbar to come and go in, so it's always there. */
+@media (max-width: 60rem), (max-height: 30rem) {
+  html { overflow-y: scroll; }
+  main { width: 100%; margin: 0; }
+  .wall { min-width: clamp(672px, min(198%, 200svh), 58rem); }
+}
+
+@media (max-width: 60rem) {
+  header, footer { flex-wrap: wrap; padding-inline: 0.8rem; }
+  .frame { border-radius: 0; }
+}
+
 @media (max-width: 44rem) {
+  main { --words: 5.2rem; }
   .when { flex-basis: 100%; text-align: left; }
   h2 { font-size: 1.1rem; }
   .slide-hint { display: block; }
-  .words { height: 5.2rem; }
   .controls { flex-wrap: wrap; align-content: start; height: 5.5rem; }
   .controls button:not(.icon) { flex: 1 0 auto; padding-inline: 0.4rem; }
   .years { flex-basis: calc(100% - 4rem); }
@@ -150,7 +169,7 @@ canvas { display: block; width: 100%; height: 100%; }
 
 /* A short window has no room for anything above the wall. */
 @media (max-height: 30rem) {
-  main { padding-block: 0; }
+  main { align-content: start; padding-block: 0; }
   .frame { order: -1; }
   .slide-hint { display: none; }
   .tune, .choices { height: auto; }
@@ -165,19 +184,20 @@ canvas { display: block; width: 100%; height: 100%; }
 /* On a phone that's on its side, the words and the controls go beside the wall. */
 @media (max-height: 30rem) and (min-width: 38rem) {
   main {
+    --words: 6.3rem;
     grid-template: auto 1fr / minmax(0, max(672px, 200svh)) 15.5rem;
     justify-content: center;
     gap: 0;
-    width: 100%;
   }
 
   .frame { grid-row: span 2; align-self: center; }
   header, footer { flex-flow: column; align-items: stretch; gap: 0.3rem; padding: 0.4rem 0.7rem; }
+  footer { contain: size; }
   h1, h2 { font-size: 1.1rem; }
-  hgroup p, .aside { font-size: 0.75rem; line-height: 1.25; }
+  hgroup p, .when::after, .aside { font-size: 0.75rem; line-height: 1.25; }
   .caption { font-size: 0.95rem; line-height: 1.2; }
-  .when, .words, .controls { flex: none; height: auto; text-align: left; }
-  .controls { flex-wrap: wrap; gap: 0.3rem; }
+  .when, .words, .controls { flex: none; text-align: left; }
+  .controls { flex-wrap: wrap; gap: 0.3rem; height: auto; }
   .controls button:not(.icon) { flex: 1 0 auto; gap: 0.15rem; padding-inline: 0.2rem; font-size: 0.875rem; }
   .years { flex-basis: calc(100% - 4rem); }
   .years input { flex: 1; width: 4rem; }

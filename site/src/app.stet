@@ -69,7 +69,7 @@ view Page() {
         <h1>"After the Road Crew Left"</h1>
         <p>"Touch any song to see its ancestors, back to the machine."</p>
       </hgroup>
-      <hgroup class="when">
+      <hgroup class="when" data-longest={narrator.longest_tally}>
         <h2>{narrator.date(player.day)}</h2>
         <p>{@tally}</p>
       </hgroup>

@@ -5,6 +5,8 @@ import ./rules/chronicle { Chronicle, Telling }
 import ./rules/song { Song }
 import ./rules/timetable { Timetable }
 
+const all_squares = Song(:jackhammer).count_from(:jackhammer)
+
 pub fn date(day: Int) -> Text { "{calendar.season(day).title}, year {calendar.year(day)}" }
 
 // How much of the jackhammer is left in the latest version that was sung from the mound.
@@ -17,9 +19,14 @@ fn orange_squares(chronicle: Chronicle, timetable: Timetable, seconds: F32) -> I
   (sung?.song else Song(:jackhammer)).count_from(:jackhammer)
 }
 
+fn tally_of(left: Int) -> Text {
+  "{left} of the jackhammer’s {all_squares} orange squares left"
+}
+
+pub const longest_tally = tally_of(all_squares)
+
 pub fn tally(chronicle: Chronicle, timetable: Timetable, seconds: F32) -> Text {
-  left = orange_squares(chronicle, timetable, seconds)
-  "{left} of the jackhammer’s {Song(:jackhammer).count_from(:jackhammer)} orange squares left"
+  tally_of(orange_squares(chronicle, timetable, seconds))
 }
 
 fn has_begun_singing(chronicle: Chronicle, timetable: Timetable, seconds: F32, bird: Int) -> Bool {
