@@ -1,3 +1,4 @@
+import random
 import test_tabs { BrowserTab, css, wait }
 import ./helpers { open_paused, press, text_of }
 import ./scene/fixtures { usual_tune }
@@ -23,14 +24,16 @@ fn spot_on(
 }
 
 // It presses whatever is there by now.
-fn Spot.press(self, tab: BrowserTab) {
+fn Spot.press(self, tab: BrowserTab, held: Duration = 0ms) {
   page = tab.bounding_box(css("body"))
   if @is_touched {
     tab.finger_down(css("body"), @x - page.x, @y - page.y)
+    wait(held)
     tab.finger_up()
   } else {
     tab.point_at(css("body"), @x - page.x, @y - page.y)
     tab.pointer_down()
+    wait(held)
     tab.pointer_up()
   }
 }
@@ -73,4 +76,78 @@ test "a second after a double tap the slider works, and every quick tap on a bea
   tab.tap("Whistle")
   spot_on(tab, "Beat 2, rest", true).press_often(tab, 3)
   expect tab.is_visible("Beat 2, high")
+}
+
+// All that a stray press could change.
+fn state_of(tab: BrowserTab) -> (Text, Text) { (tab.screen(), tab.name_of(css(":focus"))) }
+
+test "in any window, the second half of any double press that closes something does nothing" {
+  set_time_limit(240s)
+  is_touched = each(true, false)
+  var rng = random.new(if is_touched { 1 } else { 2 })
+  tab = open_paused(has_touch_screen: is_touched)
+  for closer in (closers + closers + closers) {
+    tab.resize(rng.between(360, 1400), rng.between(336, 900))
+    tab.visit("/?seed=7&whistle={whistle_code}")
+    bring_up(tab, closer)
+    spot = spot_on(tab, closer, is_touched, 0.1 + rng.float() * 0.8, 0.1 + rng.float() * 0.8)
+    spot.press(tab)
+    wait(if rng.chance(0.5) { 400ms } else { 1ms * rng.between(20, 400) })
+    expect tab.count(css(".beat, .ancestors")) == 0
+    after_one = state_of(tab)
+
+    // A finger never comes down in quite the same place, and may stay a while.
+    again = Spot { ..spot, x: spot.x + F64(rng.between(-8, 8)), y: spot.y - F64(rng.between(0, 8)) }
+    again.press(tab, held: if rng.chance(0.5) { 0ms } else { 250ms })
+    wait(1s)
+    expect state_of(tab) == after_one
+  }
+}
+
+test "so does the second of two quick presses of a key, and a later one works" {
+  set_time_limit(240s)
+  key = each("enter", "space")
+  tab = open_paused()
+  for closer in closers {
+    tab.visit("/?seed=7&whistle={whistle_code}")
+    bring_up(tab, closer)
+    tab.press_in(closer, key)
+    wait(400ms)
+    after_one = state_of(tab)
+    tab.press(key)
+    wait(600ms)
+    expect state_of(tab) == after_one and tab.count(css(".beat, .ancestors")) == 0
+    tab.press(key)
+    expect tab.count(css(".beat, .ancestors")) > 0
+  }
+}
+
+test "a quick press somewhere else still counts, by pointer or by key" {
+  set_time_limit(120s)
+  tab = open_paused(whistle_code: whistle_code)
+  press(tab, "Whistle")
+  tab.click("Cancel")
+  tab.click("Sound")
+  expect tab.attribute("Sound", "aria-pressed") == "true"
+  wait(1s)
+  press(tab, "Whistle")
+  tab.press_in("Cancel", "enter")
+  for key in ["shift+tab", "enter"] { tab.press(key) }
+  expect tab.attribute("Sound", "aria-pressed") == "false"
+}
+
+test "a double press on the wall closes a stack, and opens no song or flying tile beneath it" {
+  set_time_limit(120s)
+  is_touched = each(true, false)
+  tab = open_paused(width: 1440, height: 900, has_touch_screen: is_touched)
+  wall = tab.bounding_box(css(".wall"))
+  flying_tile = Spot { x: wall.x + 1085.0, y: wall.y + 243.0, is_touched }
+  for spot in [spot_on(tab, "The jackhammer itself", is_touched), flying_tile] {
+    spot.press(tab)
+    wait(1s)
+    expect tab.is_visible("Back to the gully")
+    spot.press_often(tab, 2)
+    wait(1s)
+    expect not tab.is_visible("Back to the gully")
+  }
 }
