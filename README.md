@@ -9,6 +9,7 @@ It's written in Stet, whose pages are experimental. It has only been tried in Ch
 - **Watch.** Thirty years take about ten minutes, and the story goes on after that. **Hurry** is four times as fast, and the slider skips forward or back.
 - **Touch any song** to see its ancestors stacked beneath it, with who sang each and what changed. The story waits until you touch the wall again or press Escape. Tab and Enter reach the songs too. A touch on or next to a flying tile opens its song, and a borrowed tile opens the creek or the rain. A song's resting place comes first, then the nearer flying tile, counted in whole tiles, and then the later song.
 - **Sound** lets you hear the ribbons. In a hurry they keep their tempo, and a machine's, a bird's or the visitor's song stays silent if it begins while another is being heard. The creek and the rain always sound. In a stack, **Hear it change** plays the ancestors that are showing, from the machine or the whistle up.
+- **A double press** on **Cancel**, **Whistle it**, **Take it back** or **Back to the gully** does just what one press does, if the two are in one place and up to 400 ms apart. So does one on the wall, when it closes a stack. For half a second the page ignores presses within 24 pixels of the first, or Enter and Space if the first was a key. Every quick press on a beat counts.
 
 Each visit tells a different story, unless the address has a seed, such as `?seed=7`. On a phone the wall slides sideways, and each day it slides by itself to that day's songs and singers. If your device asks for less motion, the page opens paused.
 
@@ -87,6 +88,7 @@ These are only tested:
 - From 360 pixels wide, each bird's song comes to rest wholly on the screen, with his head in sight, and is at least 24 pixels high to touch. The slider lands on the day's last song and its singer.
 - From 360 pixels wide, a stack's labels are whole through year 30, in type of at least 10 pixels, and clear of its tiles.
 - From 360 pixels wide and 336 high, the tune's tiles, the beats and their buttons show together, and each beat is at least 24 pixels square. On the fullest day, no two of the twelve ribbons or their buttons overlap.
+- The second half of a double press that closes the beats or a stack does nothing, by finger, mouse or key.
 - In a hurry, songs are heard one at a time, and at the ordinary pace all of them are.
 - Each tile sounds on its own beat, and rests are silent. Nobody has judged the sound by ear.
 

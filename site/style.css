@@ -63,6 +63,9 @@ canvas { display: block; width: 100%; height: 100%; }
 /* A song's name can hang over the next song, which still has to take a click. */
 .floating-panel { pointer-events: none; }
 
+/* It's as large as a fingertip. */
+.shield { position: fixed; width: 48px; height: 48px; translate: -50% -50%; }
+
 /* The words change as the story goes on, and mustn't move the wall when they do. */
 .words { display: grid; align-content: start; flex: 1; height: var(--words); }
 .caption { font: italic clamp(0.95rem, 1.3vw, 1.2rem)/1.35 var(--serif); }

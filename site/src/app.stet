@@ -5,6 +5,7 @@ import ./audio/speaker { Speaker, WebSpeaker }
 import ./canvas { Mosaic }
 import ./composer { Composer }
 import ./controls { AboutSong, Controls, Narration }
+import ./double_press { Shield }
 import ./narrator
 import ./player
 import ./scene/framing
@@ -59,6 +60,7 @@ view Page() {
 
   <main
     class="dark"
+    on.keydown={double_press.filter_key(event)}
     on.keydown.escape={
       player.close()
       player.close_draft()
@@ -95,6 +97,7 @@ view Page() {
         <Controls/>
       }
     </footer>
+    <Shield/>
     <Tooltips/>
   </main>
 }

@@ -1,4 +1,5 @@
 // Where the visitor makes a tune. It takes the place of the narration and the controls.
+import ./double_press
 import ./player
 import ./rules/calendar
 import ./rules/whistle { Beat, Tune }
@@ -32,14 +33,31 @@ pub view Composer(beats: List<Beat>) {
       class="whistle-it"
       aria-disabled={@obstacle is not none}
       aria-describedby="advice"
-      on.click={player.whistle_draft()}
+      on.click={
+        player.whistle_draft()
+        if not player.is_composing { double_press.guard(event) }
+      }
     >
       "Whistle it"
     </button>
     if player.tale.whistled is not none {
-      <button on.click={player.take_back()}>"Take it back"</button>
+      <button
+        on.click={
+          player.take_back()
+          double_press.guard(event)
+        }
+      >
+        "Take it back"
+      </button>
     }
-    <button on.click={player.close_draft()}>"Cancel"</button>
+    <button
+      on.click={
+        player.close_draft()
+        double_press.guard(event)
+      }
+    >
+      "Cancel"
+    </button>
   </div>
 }
 

@@ -1,5 +1,6 @@
 import icons { Icon }
 import ./composer
+import ./double_press
 import ./labels
 import ./narrator
 import ./player
@@ -74,6 +75,14 @@ pub view AboutSong(sung: Ribbon) {
         "Hear it change"
       }
     </button>
-    <button autofocus on.click={player.close()}><Icon name={icons.x}/>"Back to the gully"</button>
+    <button
+      autofocus
+      on.click={
+        player.close()
+        double_press.guard(event)
+      }
+    >
+      <Icon name={icons.x}/>"Back to the gully"
+    </button>
   </div>
 }

@@ -6,7 +6,9 @@ import ./scene/fixtures { usual_tune }
 with test_tabs
 
 const whistle_code = "20-{usual_tune}"
-const closers: List<Text> = ["Cancel", "Whistle it", "Take it back", "Back to the gully"]
+
+// All but the last leave the whistle as it was.
+const closers: List<Text> = ["Cancel", "Whistle it", "Back to the gully", "Take it back"]
 
 // A point of the window, and what presses it.
 data Spot { x: F64, y: F64, is_touched: Bool }
@@ -52,9 +54,13 @@ fn bring_up(tab: BrowserTab, closer: Str) {
 test "a double press on a button that closes the beats or a stack leaves the story where it was" {
   set_time_limit(240s)
   (width, height, is_touched) = each((360, 740, true), (844, 390, true), (820, 1180, false))
-  tab = open_paused(width: width, height: height, has_touch_screen: is_touched)
+  tab = open_paused(
+    width: width,
+    height: height,
+    has_touch_screen: is_touched,
+    whistle_code: whistle_code,
+  )
   for closer in closers {
-    tab.visit("/?seed=7&whistle={whistle_code}")
     bring_up(tab, closer)
     spot_on(tab, closer, is_touched).press_often(tab, 2)
     wait(1s)
@@ -78,18 +84,23 @@ test "a second after a double tap the slider works, and every quick tap on a bea
   expect tab.is_visible("Beat 2, high")
 }
 
-// All that a stray press could change.
-fn state_of(tab: BrowserTab) -> (Text, Text) { (tab.screen(), tab.name_of(css(":focus"))) }
+// All that shows, and the focus. It leaves out a tooltip, which comes last, and which Enter hides.
+fn state_of(tab: BrowserTab) -> (Text, Text) {
+  (tab.screen().cut_text("[Whistle]").0, tab.name_of(css(":focus")))
+}
 
 test "in any window, the second half of any double press that closes something does nothing" {
   set_time_limit(240s)
   is_touched = each(true, false)
   var rng = random.new(if is_touched { 1 } else { 2 })
-  tab = open_paused(has_touch_screen: is_touched)
+  tab = open_paused(has_touch_screen: is_touched, whistle_code: whistle_code)
   for closer in (closers + closers + closers) {
+    if tab.address() == "/?seed=7" { tab.visit("/?seed=7&whistle={whistle_code}") }
     tab.resize(rng.between(360, 1400), rng.between(336, 900))
-    tab.visit("/?seed=7&whistle={whistle_code}")
     bring_up(tab, closer)
+
+    // A stack may have scrolled a short window away from its buttons.
+    tab.scroll_by(css("body"), 0.0, 1000.0)
     spot = spot_on(tab, closer, is_touched, 0.1 + rng.float() * 0.8, 0.1 + rng.float() * 0.8)
     spot.press(tab)
     wait(if rng.chance(0.5) { 400ms } else { 1ms * rng.between(20, 400) })
@@ -107,9 +118,8 @@ test "in any window, the second half of any double press that closes something d
 test "so does the second of two quick presses of a key, and a later one works" {
   set_time_limit(240s)
   key = each("enter", "space")
-  tab = open_paused()
+  tab = open_paused(whistle_code: whistle_code)
   for closer in closers {
-    tab.visit("/?seed=7&whistle={whistle_code}")
     bring_up(tab, closer)
     tab.press_in(closer, key)
     wait(400ms)
@@ -119,6 +129,7 @@ test "so does the second of two quick presses of a key, and a later one works" {
     expect state_of(tab) == after_one and tab.count(css(".beat, .ancestors")) == 0
     tab.press(key)
     expect tab.count(css(".beat, .ancestors")) > 0
+    tab.press("escape")
   }
 }
 

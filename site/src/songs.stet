@@ -1,5 +1,6 @@
 // What lies over the wall: clear places to touch the songs, and the labels of a stack of ancestors.
 import shading { vec2 }
+import ./double_press
 import ./labels
 import ./mosaic/grid { Cell }
 import ./mosaic/wall
@@ -47,7 +48,14 @@ view SongButtons() {
 }
 
 pub view Ancestors(shown: Stack) {
-  <div class="backdrop" role="presentation" on.click={player.close()}></div>
+  <div
+    class="backdrop"
+    role="presentation"
+    on.click={
+      player.close()
+      double_press.guard(event)
+    }
+  ></div>
   <ol class="ancestors" aria-label="Ancestors" tabindex="-1">
     for i, rung in shown.rungs key i {
       <Ancestor rung={rung} beats={shown.beats} is_sounding={player.sounding_rung == i}/>
