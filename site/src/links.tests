@@ -1,13 +1,16 @@
-// What a friend sees on opening an address that has a whistle.
+// What a friend sees on opening an address that has a whistle, or that was damaged on the way.
 import test_tabs { css, wait }
 import ./helpers {
-  count_violet, has_whistle, open_paused, ribbon_at, skip_to, song_titles, text_of, whistle_at,
+  count_violet, has_whistle, open_paused, press, tones_at, ribbon_at, skip_to, song_titles, text_of,
+  whistle_at,
 }
 import ./scene/fixtures { usual_tune }
 
 with test_tabs
 
 const unread = "The whistle in this address couldn’t be read."
+const unread_seed = "The seed in this address couldn’t be read."
+const both_unread = "The seed and the whistle in this address couldn’t be read."
 
 test "the day after, Wattle gives the tune back, and Myrtle copies him" {
   set_time_limit(120s)
@@ -110,5 +113,54 @@ test "a whistle that can't be read leaves the usual story, and the page says so"
       skip_to(tab, day)
       expect not has_whistle(tab) and not tab.is_visible(unread)
     }
+  }
+}
+
+test "a seed that can't be read keeps its whistle, and the page says so until it's whistled again" {
+  set_time_limit(120s)
+  tab = open_paused()
+  tab.visit("/?seed=7x&whistle=30-{usual_tune}")
+  wait(1s)
+  expect text_of(tab, "h2, .aside") == "Winter, year 27 | {unread_seed}"
+  expect whistle_at(tab) == usual_tune
+  skip_to(tab, 31)
+  expect text_of(tab, "h2, .aside") == "Spring, year 28 | {unread_seed}"
+  skip_to(tab, 32)
+  expect text_of(tab, "h2") == "Summer, year 29" and not tab.is_visible(unread_seed)
+  skip_to(tab, 30)
+  expect tab.is_visible(unread_seed) and tab.address() == "/?seed=7x&whistle=30-{usual_tune}"
+
+  jackhammer = tones_at(tab, 51, 34, 19)
+  press(tab, "Whistle")
+  press(tab, each("Whistle it", "Take it back"))
+  for day in [0, 31, 30] {
+    skip_to(tab, day)
+    expect not text_of(tab, ".aside").contains("address")
+  }
+
+  tab.reload()
+  skip_to(tab, 30)
+  expect tones_at(tab, 51, 34, 19) == jackhammer and not text_of(tab, ".aside").contains("address")
+}
+
+test "with no whistle, the page says what it couldn't read on the crew's two days" {
+  set_time_limit(240s)
+  tab = open_paused()
+  notices: List<(Text, Text)> = [
+    ("?seed=7.", unread_seed),
+    ("?seed=", unread_seed),
+    ("?seed=7x&whistle=bad", both_unread),
+    ("?seed=7&whistle=bad", unread),
+    ("?seed=-1", ""),
+    ("", ""),
+  ]
+
+  for (query, notice) in notices {
+    tab.visit("/{query}")
+    expect text_of(tab, ".aside") == notice
+    skip_to(tab, 1)
+    expect text_of(tab, ".aside") == notice
+    skip_to(tab, 2)
+    expect text_of(tab, "h2") == "Winter, year 1" and not text_of(tab, ".aside").contains("address")
   }
 }
