@@ -1,10 +1,11 @@
 // What a friend sees on opening an address that has a whistle, or that was damaged on the way.
+import random { Rng }
 import test_tabs { css, wait }
 import ./helpers {
   count_violet, has_whistle, open_paused, press, tones_at, ribbon_at, skip_to, song_titles, text_of,
   whistle_at,
 }
-import ./scene/fixtures { usual_tune }
+import ./scene/fixtures { told_through, usual_tune }
 
 with test_tabs
 
@@ -162,5 +163,67 @@ test "with no whistle, the page says what it couldn't read on the crew's two day
     expect text_of(tab, ".aside") == notice
     skip_to(tab, 2)
     expect text_of(tab, "h2") == "Winter, year 1" and not text_of(tab, ".aside").contains("address")
+  }
+}
+
+type Part = missing | whole | damaged
+
+table notice_for(seed: Part, whistle: Part) -> Str? {
+  :damaged | :damaged => both_unread
+  :damaged | _        => unread_seed
+  _        | :damaged => unread
+  _        | _        => none
+}
+
+// A link may be cut short, run on into a sentence, or have anything put in it.
+fn damage(code: Str, edit rng: Rng) -> Text {
+  scraps: List<Text> = [".", ")", "x", "%20", "%", "%ff", "%E2%80%A6", "e3", "?"]
+  scrap = rng.choice(scraps) else panic("there are scraps")
+  at = rng.between(0, code.size)
+  match rng.below(4) {
+    0 => ""
+    1 => "{code}{"9".repeat(20)}"
+    else => "{code[..at]}{scrap}{code[at..]}"
+  }
+}
+
+fn parameter(name: Str, code: Str, part: Part, edit rng: Rng) -> Text? {
+  match part {
+    :missing => none
+    :whole => "{name}={code}"
+    :damaged => "{name}={damage(code, edit rng)}"
+  }
+}
+
+test "any address tells the story that it was sent with, or says which part it couldn't read" {
+  set_time_limit(240s)
+  seed_part = each(Part.missing, Part.whole, Part.damaged)
+  var rng = random.new(Int(seed_part))
+  tab = open_paused()
+  for whistle_part in Part.all.flat_map(part => [part, part]) {
+    (seed, day) = (rng.between(-999_999, 999_999), rng.between(1, 40))
+    parameters = [
+      parameter("seed", "{seed}", seed_part, edit rng),
+      parameter("whistle", "{day}-{usual_tune}", whistle_part, edit rng),
+    ]
+
+    address = "/?{parameters.filter_map(it => it).join("&")}&from=mail"
+    tab.visit(address)
+    opening = if whistle_part == :whole { day } else { 0 }
+    expect tab.value("Years") == "{opening}"
+    for shown in max(opening - 1, 0)..=opening + 2 {
+      skip_to(tab, shown)
+      notice = if 0 <= shown - opening <= 1 { notice_for(seed_part, whistle_part) } else { none }
+      line = text_of(tab, ".aside")
+      expect if notice is some(words) { line == words } else { not line.contains("address") }
+    }
+
+    expect tab.address() == address
+    if seed_part != :whole { continue }
+    skip_to(tab, 33)
+    sung = told_through(33, seed: seed).tellings
+        .first_where(sung => { sung.day == 33 and sung.song.sound == :jackhammer })
+      else panic("he didn't sing it")
+    expect tones_at(tab, 51, 34, 19) == sung.song.tiles
   }
 }
