@@ -11,7 +11,9 @@ It's written in Stet, whose pages are experimental. It has only been tried in Ch
 - **Sound** lets you hear the ribbons. In a hurry they keep their tempo, and a machine's, a bird's or the visitor's song stays silent if it begins while another is being heard. The creek and the rain always sound. In a stack, **Hear it change** plays the ancestors that are showing, from the machine or the whistle up.
 - **A double press** on **Cancel**, **Whistle it**, **Take it back** or **Back to the gully** does just what one press does, if the two are in one place and up to 400 ms apart. So does one on the wall, when it closes a stack. For half a second the page ignores presses within 24 pixels of the first, or Enter and Space if the first was a key. Every quick press on a beat counts.
 
-Each visit tells a different story, unless the address has a seed, such as `?seed=7`. On a phone the wall slides sideways, and each day it slides by itself to that day's songs and singers. If your device asks for less motion, the page opens paused.
+Each visit tells a different story, unless the address has a seed, such as `?seed=7`. A seed that's there but can't be read, even an empty one, gets a story by chance, with the address's whistle. The line under the caption then says so, in place of any swap, on the day that the page opens at and on the next. The address is left as it is, until whistling or taking it back writes a good one and ends the notice.
+
+On a phone the wall slides sideways, and each day it slides by itself to that day's songs and singers. If your device asks for less motion, the page opens paused.
 
     stet run --watch     # serves the page, and needs Node 22.15 or later
     stet test --scripts  # needs Chromium, and Python 3.10 or later
@@ -73,6 +75,7 @@ These are only tested:
 - The same seed and whistle tell the same story, whether it's from the address or after other whistles.
 - Each bird sings the whistle once a day, after his machines. The first copy is exact, and violet is the first to be swapped.
 - The beats, their buttons and the address do what "Whistling" says, and a whistle that breaks its rules isn't read.
+- An address tells the story of its seed, or the page says that its seed, its whistle or both couldn't be read.
 - A bird's wing is plainly unlike his teacher's, and the same on both perches.
 - The bird on the mound sings at every dawn that's shown, and most in winter. A young bird copies him.
 - A bird is wholly on the wall at every beat that he sings, copies or borrows from.
@@ -118,4 +121,4 @@ These are only tested:
 | `audio/` | The sound of each tile. |
 | The rest | The page's state in `player.stet`, its words and its views. |
 
-The page uses Stet's look, icons and tooltips. It leaves out widgets/dialog, since the ancestors and the tune belong on the wall's own tiles, and the beats mustn't cover them. It leaves out widgets/toasts, since on a phone a toast would cover the wall or the controls, and the line under the caption is free to say that a whistle couldn't be read. It leaves out extra/zoomable, since a phone needs only to slide one way, at a size where songs can be touched. Escape is its only shortcut, which is too little for widgets/shortcuts.
+The page uses Stet's look, icons and tooltips. It leaves out widgets/dialog, since the ancestors and the tune belong on the wall's own tiles, and the beats mustn't cover them. It leaves out widgets/toasts, since on a phone a toast would cover the wall or the controls, and the line under the caption is free to say that an address couldn't be read. It leaves out extra/zoomable, since a phone needs only to slide one way, at a size where songs can be touched. Escape is its only shortcut, which is too little for widgets/shortcuts.

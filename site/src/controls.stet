@@ -10,12 +10,12 @@ import ./scene/ribbon { Ribbon }
 pub view Narration() {
   live caption = narrator.caption(player.tale.chronicle, player.today, player.seconds)
   live news = narrator.news(player.tale.chronicle, player.today, player.seconds)
+  live notice = narrator.address_notice(player.has_unread_seed, player.has_unread_whistle)
 
   <div class="words">
     <p class="caption">{@caption}</p>
-    // There's no news for this to hide while the crew is here, since nothing is swapped.
-    if player.has_unread_whistle and calendar.is_crew_here(player.day) {
-      <p class="aside" role="alert">"The whistle in this address couldn’t be read."</p>
+    if player.is_near_opening and @notice is some(notice) {
+      <p class="aside" role="alert">{notice}</p>
     } else {
       <p class="aside">{@news else ""}</p>
     }

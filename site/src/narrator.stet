@@ -87,6 +87,13 @@ pub fn caption(chronicle: Chronicle, timetable: Timetable, seconds: F32) -> Text
   "Moss is taking the road. {elder} keeps the machines running."
 }
 
+pub table address_notice(has_unread_seed: Bool, has_unread_whistle: Bool) -> Str? {
+  true  | true  => "The seed and the whistle in this address couldn’t be read."
+  true  | false => "The seed in this address couldn’t be read."
+  false | true  => "The whistle in this address couldn’t be read."
+  false | false => none
+}
+
 // The day's latest swap, if there has been one.
 pub fn news(chronicle: Chronicle, timetable: Timetable, seconds: F32) -> Text? {
   cue = try timetable.cues.last_where(cue => {

@@ -25,7 +25,7 @@ const hurried_pace = 4.0
 const time_per_ancestor = 1700ms
 
 pub var tale = Story(chosen_seed() else Random.below(1_000_000), whistled: sent_whistle())
-pub var day: Int = @tale.whistled?.day else 0
+pub var day = opening_day(@tale.whistled)
 pub live today = Timetable(@tale.chronicle, @day)
 
 // An address with a whistle opens at noon of its day.
@@ -54,7 +54,11 @@ pub var draft: List<Beat>? = none
 pub live is_composing = @draft is not none
 
 pub live horizon = max(least_horizon(@tale.whistled), @tale.days - 1)
+pub live has_unread_seed = router.query("seed") is not none and chosen_seed() is none
 pub live has_unread_whistle = router.query("whistle") is not none and @tale.whistled is none
+
+// Whether this is the day that the address opens at, or the next.
+pub live is_near_opening = 0 <= @day - opening_day(@tale.whistled) <= 1
 pub live ribbons = ribbon.ribbons_for(@tale.chronicle, @today)
 
 pub live ribbons_in_air = @ribbons.filter(sung => {
@@ -69,6 +73,8 @@ fn wants_less_motion() -> Bool { Window.matches_media("(prefers-reduced-motion: 
 fn chosen_seed() -> Int? { router.query("seed")?.to_int() }
 
 fn sent_whistle() -> Whistle? { whistle.from_code(try router.query("whistle")) }
+
+fn opening_day(whistled: Whistle?) -> Int { whistled?.day else 0 }
 
 fn least_horizon(whistled: Whistle?) -> Int {
   original = whistled else return first_horizon
