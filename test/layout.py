@@ -11,6 +11,7 @@ from support import chromium
 from support.visitor import open_paused, set_device
 
 SITE = chromium.serve_site()
+AXES = [("x", "width"), ("y", "height")]
 faults = []
 
 # Between them, these days have the shortest words and the longest. Late birds have long names.
@@ -23,7 +24,14 @@ STORIES = {
 def is_inside(box, outer):
     return all(
         outer[start] <= box[start] <= outer[start] + outer[size] - box[size]
-        for start, size in [("x", "width"), ("y", "height")]
+        for start, size in AXES
+    )
+
+
+def touches(one, other):
+    return all(
+        one[start] < other[start] + other[size] and other[start] < one[start] + one[size]
+        for start, size in AXES
     )
 
 
@@ -55,6 +63,19 @@ def expect_whole_page(where, looks):
     expect(where, looks, "something is cut off", shows_all)
 
 
+def expect_clear_words(where, looks):
+    def is_whole(look):
+        in_reach = {**look["page"], "width": look["window"]["width"]}
+        return all(is_inside(part, in_reach) for part in look["lines"] + look["controls"])
+
+    def is_clear(look):
+        others = [look["frame"], *look["controls"]]
+        return not any(touches(line, other) for line in look["lines"] for other in others)
+
+    expect(where, looks, "something runs off the page", is_whole)
+    expect(where, looks, "the words are on a control or the wall", is_clear)
+
+
 def check_laptops():
     with open_paused(SITE, "?seed=7", 1366, 650) as tab:
         for size in [(1366, 650), (1024, 600), (1280, 632), (1366, 625), (1536, 730)]:
@@ -71,6 +92,15 @@ def check_laptops():
         ]
         expect_still_wall("1366x650 with a whistle", looks)
         expect_whole_page("1366x650 with a whistle", looks)
+
+
+def check_large_text():
+    with open_paused(SITE, "?seed=7", 360, 740) as tab:
+        for device in [(360, 740, 24), (390, 664, 24)]:
+            set_device(tab, *device)
+            looks = tab.run("visitor.tour", list(range(34)))
+            expect_still_wall(device, looks)
+            expect_clear_words(device, looks)
 
 
 def any_device(rng):
@@ -105,6 +135,7 @@ def check_every_width():
 
 
 check_laptops()
+check_large_text()
 check_any_device()
 check_every_width()
 sys.exit("\n".join(faults) or None)
