@@ -18,6 +18,7 @@ faults = []
 STORIES = {
     "?seed=7&whistle=7-103200312010": [0, 1, 2, 7, 8, 14, 22, 33],
     "?seed=7&whistle=997-103200312010": [0, 997, 998, 1000, 1003],
+    "?seed=&whistle=": [0, 1],
 }
 
 
@@ -65,7 +66,8 @@ def expect_whole_page(where, looks):
 
 def expect_clear_words(where, looks):
     def is_whole(look):
-        in_reach = {**look["page"], "width": look["window"]["width"]}
+        # The page may scroll down, and its height is given to the nearest pixel.
+        in_reach = {**look["window"], "height": look["page"]["height"] + 0.5}
         return all(is_inside(part, in_reach) for part in look["lines"] + look["controls"])
 
     def is_clear(look):
@@ -103,26 +105,43 @@ def check_large_text():
             expect_clear_words(device, looks)
 
 
-def any_device(rng):
-    """Returns a width, a height, a font size, and whether there's a touch screen."""
+def any_window(rng):
     width = rng.choice([360, rng.randint(361, 1023), 1024, rng.randint(1025, 2560)])
     height = rng.choice([rng.randint(280, 599), 600, rng.randint(601, 900), rng.randint(901, 1400)])
-    return width, height, rng.choice([16, 16, 24, rng.randint(17, 23)]), rng.random() < 0.3
+    return width, height, rng.choice([16, 16, 24, rng.randint(17, 23)])
+
+
+def any_phone(rng):
+    """Large text has the least room here."""
+    width = rng.choice([360, rng.randint(361, 600)])
+    return width, rng.randint(560, 950), rng.choice([24, rng.randint(16, 23)])
 
 
 def check_any_device():
     rng = random.Random(1)
     for query, days in STORIES.items():
         with open_paused(SITE, query, 1280, 800) as tab:
-            for _ in range(60):
-                device = width, height, font, _ = any_device(rng)
+            for draw in [any_window] * 40 + [any_phone] * 12:
+                device = width, height, font, _ = *draw(rng), rng.random() < 0.3
                 set_device(tab, *device)
                 looks = tab.run("visitor.tour", days)
                 expect_still_page(device, looks)
                 looks += tab.run("visitor.tour", [rng.choice(days)], True)
                 expect_still_wall(device, looks)
+                expect_clear_words(device, looks)
                 if width >= 1024 and height >= 600 and font == 16:
                     expect_whole_page(device, looks)
+
+
+def check_words_that_outgrow_their_room():
+    """Some fonts are much wider than any that this machine has."""
+    with open_paused(SITE, "?seed=7", 1280, 800) as tab:
+        tab.run("visitor.widenWords")
+        for size in [(360, 740), (360, 1000), (820, 1180), (844, 390), (1024, 600), (1280, 800)]:
+            tab.resize(*size)
+            looks = tab.run("visitor.tour", [2, 8], True)
+            expect_still_wall(f"{size} with wide words", looks)
+            expect_clear_words(f"{size} with wide words", looks)
 
 
 def check_every_width():
@@ -137,5 +156,6 @@ def check_every_width():
 check_laptops()
 check_large_text()
 check_any_device()
+check_words_that_outgrow_their_room()
 check_every_width()
 sys.exit("\n".join(faults) or None)

@@ -28,6 +28,12 @@
 
     press: name => button(name).click(),
 
+    widenWords() {
+      const sheet = new CSSStyleSheet();
+      sheet.replaceSync(".caption, .aside { letter-spacing: 0.6em; }");
+      document.adoptedStyleSheets = [sheet];
+    },
+
     // Looks at each day. With `opens`, it also looks at its last song's stack, and at the beats.
     async tour(days, opens) {
       const looks = [];
