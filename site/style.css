@@ -50,7 +50,9 @@ header, footer {
   gap: 0.6rem 1.5rem;
 }
 
-footer { align-items: start; }
+/* It has room for the longest words. Any that outgrew it would push the controls down the page,
+   and still wouldn't move the wall. */
+footer { align-items: start; align-content: start; height: var(--footer); }
 
 .frame { border-radius: 6px; overflow: auto hidden; box-shadow: 0 0 0 1px var(--edge); }
 .slide-hint { display: none; margin-block: -0.4rem; color: var(--lichen); font-size: 0.7rem; text-align: center; }
@@ -66,8 +68,7 @@ canvas { display: block; width: 100%; height: 100%; }
 /* It's as large as a fingertip. */
 .shield { position: fixed; width: 48px; height: 48px; translate: -50% -50%; }
 
-/* The words change as the story goes on, and mustn't move the wall when they do. */
-.words { display: grid; align-content: start; flex: 1; height: var(--words); }
+.words { display: grid; align-content: start; flex: 1; min-height: var(--words); }
 .caption { font: italic clamp(0.95rem, 1.3vw, 1.2rem)/1.35 var(--serif); }
 
 .controls, .years { display: flex; align-items: center; gap: 0.5rem; }
@@ -137,7 +138,12 @@ canvas { display: block; width: 100%; height: 100%; }
 
 /* Only a large window has room for the words beside the controls. */
 @media (width < 80rem), (height < 50rem) {
-  main { --words: 3.2rem; --footer: calc(var(--words) + 0.6rem + var(--control-height)); }
+  main {
+    --words: 3.2rem;
+    --control-rows: 1;
+    --footer: calc(var(--words) + var(--control-rows) * (0.6rem + var(--control-height)));
+  }
+
   footer { flex-wrap: wrap; }
   .words { flex-basis: 100%; }
   .controls, .years { flex: 1; min-height: 0; }
@@ -159,15 +165,24 @@ canvas { display: block; width: 100%; height: 100%; }
 }
 
 @media (max-width: 44rem) {
-  main { --words: 5.2rem; }
+  main { --words: 5.2rem; --control-rows: 2; }
   .when { flex-basis: 100%; text-align: left; }
   h2 { font-size: 1.1rem; }
   .slide-hint { display: block; }
-  .controls { flex-wrap: wrap; align-content: start; height: 5.5rem; }
+  .controls { flex-wrap: wrap; }
   .controls button:not(.icon) { flex: 1 0 auto; padding-inline: 0.4rem; }
   .years { flex-basis: calc(100% - 4rem); }
   .beats { grid-template-columns: repeat(12, 1fr); }
   .beat { height: 2.6rem; }
+}
+
+/* With large text, a phone is only this wide. */
+@media (width < 22rem) {
+  main { --words: 6.4rem; --control-rows: 3; }
+}
+
+@media (width < 18rem) {
+  main { --words: 8.8rem; }
 }
 
 /* A short window has no room for anything above the wall. */
@@ -175,7 +190,7 @@ canvas { display: block; width: 100%; height: 100%; }
   main { align-content: start; padding-block: 0; }
   .frame { order: -1; }
   .slide-hint { display: none; }
-  .tune, .choices { height: auto; }
+  .tune { min-height: 0; }
   .beat { height: 1.75rem; }
 }
 
@@ -195,12 +210,12 @@ canvas { display: block; width: 100%; height: 100%; }
 
   .frame { grid-row: span 2; align-self: center; }
   header, footer { flex-flow: column; align-items: stretch; gap: 0.3rem; padding: 0.4rem 0.7rem; }
-  footer { contain: size; }
+  footer { contain: size; height: auto; }
   h1, h2 { font-size: 1.1rem; }
   hgroup p, .when::after, .aside { font-size: 0.75rem; line-height: 1.25; }
   .caption { font-size: 0.95rem; line-height: 1.2; }
   .when, .words, .controls { flex: none; text-align: left; }
-  .controls { flex-wrap: wrap; gap: 0.3rem; height: auto; }
+  .controls { flex-wrap: wrap; gap: 0.3rem; }
   .controls button:not(.icon) { flex: 1 0 auto; gap: 0.15rem; padding-inline: 0.2rem; font-size: 0.875rem; }
   .years { flex-basis: calc(100% - 4rem); }
   .years input { flex: 1; width: 4rem; }

@@ -127,6 +127,7 @@ def check_any_device():
                 looks = tab.run("visitor.tour", days)
                 expect_still_page(device, looks)
                 looks += tab.run("visitor.tour", [rng.choice(days)], True)
+                expect_still_page(device, looks[-2:])
                 expect_still_wall(device, looks)
                 expect_clear_words(device, looks)
                 if width >= 1024 and height >= 600 and font == 16:

@@ -34,7 +34,8 @@
       document.adoptedStyleSheets = [sheet];
     },
 
-    // Looks at each day. With `opens`, it also looks at its last song's stack, and at the beats.
+    // Looks at each day. With `opens`, it also looks at its last song's stack, and at the beats
+    // before and after three presses, which may change the advice beneath them.
     async tour(days, opens) {
       const looks = [];
       const lookAfter = async step => {
@@ -48,6 +49,8 @@
         await lookAfter(() => all(".song").at(-1).click());
         await this.press("Back to the gully");
         await lookAfter(() => this.press("Whistle"));
+        for (const beat of all(".beat").slice(0, 3)) await beat.click();
+        looks.push(this.look());
         await this.press("Cancel");
       }
 
