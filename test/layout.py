@@ -137,7 +137,7 @@ def check_any_device():
 def check_words_that_outgrow_their_room():
     """Some fonts are much wider than any that this machine has."""
     with open_paused(SITE, "?seed=7", 1280, 800) as tab:
-        tab.run("visitor.widenWords")
+        tab.run("visitor.restyle", ".caption, .aside { letter-spacing: 0.6em }")
         for size in [(360, 740), (360, 1000), (820, 1180), (844, 390), (1024, 600), (1280, 800)]:
             tab.resize(*size)
             looks = tab.run("visitor.tour", [2, 8], True)

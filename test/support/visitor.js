@@ -14,7 +14,7 @@
     return [...words.getClientRects()].map(onPage);
   };
 
-  const button = name => all("button").find(it => (it.ariaLabel ?? it.textContent) == name);
+  const control = name => all("button, input").find(it => (it.ariaLabel ?? it.textContent) == name);
 
   window.visitor = {
     async arrive() {
@@ -26,12 +26,28 @@
       one("input").dispatchEvent(new Event("input", { bubbles: true }));
     },
 
-    press: name => button(name).click(),
+    press: name => control(name).click(),
 
-    widenWords() {
+    restyle(rules) {
       const sheet = new CSSStyleSheet();
-      sheet.replaceSync(".caption, .aside { letter-spacing: 0.6em; }");
+      sheet.replaceSync(rules);
       document.adoptedStyleSheets = [sheet];
+    },
+
+    boxOf: name => boxOf(control(name)),
+
+    // For each row of a picture, which pixels stand out from the page.
+    async inkOf(png) {
+      const bytes = Uint8Array.from(atob(png), letter => letter.charCodeAt(0));
+      const image = await createImageBitmap(new Blob([bytes]));
+      const pen = new OffscreenCanvas(image.width, image.height).getContext("2d");
+      const paper = getComputedStyle(document.body).backgroundColor.match(/\d+/g).slice(0, 3);
+      pen.drawImage(image, 0, 0);
+      return Array.from({ length: image.height }, (_, y) => {
+        const row = pen.getImageData(0, y, image.width, 1).data;
+        const isInk = x => paper.some((level, part) => Math.abs(row[x * 4 + part] - level) > 64);
+        return Array.from({ length: image.width }, (_, x) => isInk(x));
+      });
     },
 
     // Looks at each day. With `opens`, it also looks at its last song's stack, and at the beats

@@ -8,12 +8,15 @@ SCRIPT = pathlib.Path("test/support/visitor.js").read_text()
 
 
 @contextlib.contextmanager
-def open_paused(site, query, width, height):
-    """The window's scrollbars take up room."""
+def open_paused(site, query, width, height, forced_colors=None):
+    """The window's scrollbars take up room. `forced_colors` may be "light" or "dark"."""
     with chromium.start(has_scrollbars=True) as browser:
         tab = chromium.Tab(browser)
         tab.resize(width, height)
         wishes = [{"name": "prefers-reduced-motion", "value": "reduce"}]
+        if forced_colors:
+            wishes.append({"name": "forced-colors", "value": "active"})
+            wishes.append({"name": "prefers-color-scheme", "value": forced_colors})
         tab.call("Emulation.setEmulatedMedia", features=wishes)
         tab.visit(site + query, SCRIPT)
         tab.run("visitor.arrive")

@@ -1,0 +1,58 @@
+#!/usr/bin/env python3
+"""Checks that in high contrast the controls can be read by their shapes alone.
+
+It's a script because a page test can't force colors, or read pixels that aren't on a canvas.
+"""
+import itertools
+import sys
+
+sys.dont_write_bytecode = True
+from support import chromium
+from support.visitor import open_paused
+
+SITE = chromium.serve_site()
+QUERY = "?seed=7&whistle=20-103200312010"
+faults = []
+
+# Neither a beat's number nor the focus ring says what its note is.
+BARE = ".beat { font-size: 0 !important } * { outline: none !important; transition: none !important }"
+
+
+def shape_of(tab, name):
+    """For each row of the control's pixels, which have any color but the page's."""
+    clip = {side: round(length) for side, length in tab.run("visitor.boxOf", name).items()}
+    shot = tab.call("Page.captureScreenshot", clip={**clip, "scale": 1})
+    return tab.run("visitor.inkOf", shot["data"])
+
+
+def are_alike(one, other):
+    """Beats may differ in width by a pixel, so this compares their first twenty columns."""
+    pairs = [pair for rows in zip(one, other) for pair in list(zip(*rows))[:20]]
+    return sum(a != b for a, b in pairs) < len(pairs) / 12
+
+
+def expect_unlike(where, shapes):
+    for one, other in itertools.combinations(shapes, 2):
+        if are_alike(shapes[one], shapes[other]):
+            faults.append(f"At {where}, {one} looks like {other}")
+
+
+def expect_track(where, tab):
+    columns = [any(column) for column in zip(*shape_of(tab, "Years"))]
+    if sum(columns) < len(columns) * 0.75:
+        faults.append(f"At {where}, the slider has no track")
+
+
+def check_tune():
+    with open_paused(SITE, QUERY, 1280, 800, "light") as tab:
+        tab.run("visitor.restyle", BARE)
+        expect_track("1280x800", tab)
+        tab.run("visitor.press", "Whistle")
+        names = ["Beat 1, low", "Beat 2, rest", "Beat 3, high", "Beat 4, middle"]
+        expect_unlike("1280x800", {name: shape_of(tab, name) for name in names})
+        if not are_alike(shape_of(tab, "Beat 1, low"), shape_of(tab, "Beat 8, low")):
+            faults.append("At 1280x800, two low notes look different")
+
+
+check_tune()
+sys.exit("\n".join(faults) or None)
