@@ -8,7 +8,7 @@ import sys
 
 sys.dont_write_bytecode = True
 from support import chromium
-from support.visitor import open_paused
+from support.visitor import open_paused, set_device
 
 SITE = chromium.serve_site()
 QUERY = "?seed=7&whistle=20-103200312010"
@@ -54,5 +54,33 @@ def check_tune():
             faults.append("At 1280x800, two low notes look different")
 
 
+def states_of(tab, names):
+    """Presses a control through all of its states, and back to the first."""
+    shapes = {}
+    for presses, name in enumerate(names):
+        shapes[f"{name} after {presses}"] = shape_of(tab, name)
+        tab.run("visitor.press", name)
+    return shapes
+
+
+def check_every_state():
+    devices = [(1280, 800), (1024, 600), (360, 740, 16, True), (844, 390, 16, True), (360, 1300, 24)]
+    for theme in ["light", "dark"]:
+        with open_paused(SITE, QUERY, 1280, 800, theme) as tab:
+            tab.run("visitor.restyle", BARE)
+            for device in devices:
+                where = (*device, theme)
+                set_device(tab, *device)
+                expect_track(where, tab)
+                for switch in ["Hurry", "Sound"]:
+                    expect_unlike(where, states_of(tab, [switch, switch]))
+                tab.run("visitor.press", "Pause")
+                tab.run("visitor.press", "Whistle")
+                notes = ["rest", "low", "middle", "high"]
+                expect_unlike(where, states_of(tab, [f"Beat 12, {note}" for note in notes]))
+                tab.run("visitor.press", "Cancel")
+
+
 check_tune()
+check_every_state()
 sys.exit("\n".join(faults) or None)
