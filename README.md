@@ -30,6 +30,7 @@ On a phone the wall slides sideways, and each day it slides by itself to that da
 ## Whistling
 
 - **Whistle** opens twelve beats, which hold the story's whistle, or else rests. The story waits, and the wall shows the tune as it's made. A press steps a beat through low, middle, high and rest, and the three notes are violets. **Hear it** plays the tune, and **Cancel** or Escape changes nothing.
+- In high contrast (forced colors), a note stands on a bar, which is taller for a higher note, and a rest has a dashed edge and no bar.
 - **Whistle it** needs three notes, and a day no later than 999, which is in year 996. The whistle becomes the last sound of the day that's showing, and the story plays on from there, or shows that noon if it's paused. The slider then reaches thirty years past it.
 - At every later dawn the bird on the mound sings it once, after his machines, and the very first copy is exact. A young bird copies that morning's version after his own machines, except on his first day.
 - Now and then a retelling takes a tile from the creek or the rain, and violet goes first. On the mound, over half of the violet is left five years on, and exactly one tile thirty years on, which is never lost.
@@ -93,6 +94,7 @@ These are only tested:
 - From 360 pixels wide, a stack's labels are whole through year 30, in type of at least 10 pixels, and clear of its tiles.
 - From 360 pixels wide and 336 high, the tune's tiles, the beats and their buttons show together, and each beat is at least 24 pixels square. On the fullest day, no two of the twelve ribbons or their buttons overlap.
 - The second half of a double press that closes the beats or a stack does nothing, by finger, mouse or key.
+- With forced colors, a rest and each of the three notes have their own shape, the slider shows its track, and **Hurry** and **Sound** are filled in when they're on. `test/contrast.py` compares pictures of them with the colors left out.
 - In a hurry, songs are heard one at a time, and at the ordinary pace all of them are.
 - Each tile sounds on its own beat, and rests are silent. Nobody has judged the sound by ear.
 

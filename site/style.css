@@ -87,7 +87,8 @@ canvas { display: block; width: 100%; height: 100%; }
 
 /* Each beat is given the color of its tile on the wall. */
 .beat {
-  height: 1.75rem;
+  --height: 1.75rem;
+  height: var(--height);
   min-width: 0;
   min-height: 0;
   padding: 0;
@@ -173,7 +174,7 @@ canvas { display: block; width: 100%; height: 100%; }
   .controls button:not(.icon) { flex: 1 0 auto; padding-inline: 0.4rem; }
   .years { flex-basis: calc(100% - 4rem); }
   .beats { grid-template-columns: repeat(12, 1fr); }
-  .beat { height: 2.6rem; }
+  .beat { --height: 2.6rem; }
 }
 
 /* With large text, a phone is only this wide. */
@@ -191,7 +192,7 @@ canvas { display: block; width: 100%; height: 100%; }
   .frame { order: -1; }
   .slide-hint { display: none; }
   .tune { min-height: 0; }
-  .beat { height: 1.75rem; }
+  .beat { --height: 1.75rem; }
 }
 
 /* With no room beside the wall either, the beats have to be straight beneath it. */
@@ -221,6 +222,31 @@ canvas { display: block; width: 100%; height: 100%; }
   .years input { flex: 1; width: 4rem; }
   .beats { grid-template-columns: repeat(6, 1fr); }
   .choices { display: grid; grid-template-columns: 1fr 1fr; }
+}
+
+/* High contrast drops our colors, so a note stands on a bar that's as tall as it's high, a rest has
+   a broken edge, and a switch that's on is filled in. */
+@media (forced-colors: active) {
+  .beat { line-height: 1; }
+  .beat.rest { border-style: dashed; }
+  .beat.low { border-bottom-width: calc(var(--height) / 6); }
+  .beat.middle { border-bottom-width: calc(var(--height) / 3); }
+  .beat.high { border-bottom-width: calc(var(--height) / 2); }
+
+  .controls button[aria-pressed="true"] {
+    border-color: Highlight;
+    background: Highlight;
+    color: HighlightText;
+  }
+
+  .years input {
+    --night: Canvas;
+    --cream: CanvasText;
+    --orange: Highlight;
+    forced-color-adjust: none;
+    background:
+      repeating-linear-gradient(90deg, CanvasText 0 9px, Canvas 9px 11px) center / 100% 9px no-repeat;
+  }
 }
 
 @media (prefers-reduced-motion: no-preference) {
