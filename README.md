@@ -86,7 +86,7 @@ These are only tested:
 - Any two kinds of tile differ in color and in sound. The creek's tiles ripple while the story plays, and a song's other tiles hold still.
 - Mist, moonlight, rain, moss, the crew and the shaking tail all show in the picture.
 - Touching a song, at rest or in flight, opens its own ancestors. The labels, the counts and the controls do what they say.
-- The wall keeps its place and size as the words change, and as a stack or the beats open, though a narrow screen still slides to the day's songs. From 1024x600 up, with ordinary text, the wall, the words and the controls show together without scrolling. `test/layout.py` tries some 300 windows, with scrollbars that take up room.
+- The wall keeps its size and its place on the page as the words change, and as a stack or the beats open. A narrow screen still slides to the day's songs, and a short one scrolls to a stack or the beats. From 1024x600 up, with ordinary text, the wall, the words and the controls show together without scrolling. `test/layout.py` tries some 300 windows, with scrollbars that take up room.
 - From 360 pixels wide, with a default font of up to 24 pixels, the words are whole and clear of the controls, also under a stack or the beats. The page may scroll there.
 - In a small window, a touched song comes into view with as many ancestors as fit, and stays there when a phone is turned.
 - A phone on its side shows the wall's full height, the words and the controls together, with a stack open or not. That's any window from 608 pixels wide, and from 336 to 480 high. A shorter one scrolls.

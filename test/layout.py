@@ -96,6 +96,16 @@ def check_laptops():
         expect_whole_page("1366x650 with a whistle", looks)
 
 
+def check_tightest_windows():
+    """Each layout has the least room at its edges, and a touch screen has larger buttons."""
+    for query, days in STORIES.items():
+        with open_paused(SITE, query, 1280, 800) as tab:
+            for size in [(1024, 600), (3840, 600), (1280, 800), (3840, 800)]:
+                set_device(tab, *size, has_touch_screen=True)
+                looks = tab.run("visitor.tour", days) + tab.run("visitor.tour", days[-2:], True)
+                expect_whole_page(size, looks)
+
+
 def check_large_text():
     with open_paused(SITE, "?seed=7", 360, 740) as tab:
         for device in [(360, 740, 24), (390, 664, 24)]:
@@ -155,6 +165,7 @@ def check_every_width():
 
 
 check_laptops()
+check_tightest_windows()
 check_large_text()
 check_any_device()
 check_words_that_outgrow_their_room()

@@ -18,7 +18,10 @@
 
   window.visitor = {
     async arrive() {
-      while (!one("input")) await new Promise(requestAnimationFrame);
+      while (!one("input")) {
+        if (performance.now() > 120_000) throw Error("the page never showed its slider");
+        await new Promise(requestAnimationFrame);
+      }
     },
 
     slideTo(day) {
