@@ -5,7 +5,8 @@ import ./helpers {
   tones_at, whistle_at,
 }
 import ./rules/song { Tone }
-import ./scene/fixtures { noon_of, usual_tune, whistle_on }
+import ./rules/stories { usual_tune, whistle_on }
+import ./scene/fixtures { noon_of }
 
 const all_rests = "000000000000"
 

@@ -3,7 +3,8 @@ import test_tabs { becomes_true, css, role, wait }
 import ./audio/speaker { Speaker }
 import ./helpers { Mute, open_paused, skip_to, text_of, tones_at }
 import ./rules/song { Tone }
-import ./scene/fixtures { noon_of, usual_tune, whistle_on }
+import ./rules/stories { usual_tune, whistle_on }
+import ./scene/fixtures { noon_of }
 
 test "it's silent until asked, and then each ribbon is heard once"
     with test_tabs, Speaker = Mute {} {

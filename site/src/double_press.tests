@@ -1,7 +1,7 @@
 import random
 import test_tabs { BrowserTab, css, wait }
 import ./helpers { open_paused, press, text_of }
-import ./scene/fixtures { usual_tune }
+import ./rules/stories { usual_tune }
 
 with test_tabs
 

@@ -5,7 +5,8 @@ import ./audio/speaker { Speaker }
 import ./mosaic/grid { Cell }
 import ./mosaic/wall
 import ./rules/song { Tone }
-import ./scene/fixtures { tone_shown_by, usual_seed }
+import ./rules/stories { usual_seed }
+import ./scene/fixtures { tone_shown_by }
 
 pub data Mute {}
 

@@ -1,5 +1,5 @@
 import ./rules/chronicle { Loan, Retelling }
-import ./scene/fixtures { whistle_on }
+import ./rules/stories { whistle_on }
 
 test "each version says who sang it, when, and what was new" {
   var chronicle = Chronicle()

@@ -5,7 +5,7 @@ import ./helpers {
   count_violet, has_whistle, open_paused, press, tones_at, ribbon_at, skip_to, song_titles, text_of,
   whistle_at,
 }
-import ./scene/fixtures { told_through, usual_tune }
+import ./rules/stories { told_through, usual_tune }
 
 with test_tabs
 

@@ -1,5 +1,5 @@
 import ./rules/chronicle { Loan, Retelling }
-import ./scene/fixtures { told_through, whistle_on }
+import ./rules/stories { told_through, whistle_on }
 
 // On day 5, Wattle takes a tile from the rain at 2 seconds, and Myrtle one from the creek at 3.5.
 fn two_swaps() -> Chronicle {

@@ -2,7 +2,8 @@
 import test_tabs { becomes_true, css, role, wait }
 import ./audio/speaker { Speaker }
 import ./helpers { Mute, open_paused, play_until, press, ribbon_at, skip_to, song_titles, text_of }
-import ./scene/fixtures { noon_of, usual_tune }
+import ./rules/stories { usual_tune }
+import ./scene/fixtures { noon_of }
 
 with test_tabs
 

@@ -8,7 +8,8 @@ import ./mosaic/shape { Shape }
 import ./mosaic/wall
 import ./rules/birds
 import ./rules/timetable { Timetable }
-import ./scene/fixtures { noon_of, told_through, usual_tune, whistle_on }
+import ./rules/stories { told_through, usual_tune, whistle_on }
+import ./scene/fixtures { noon_of }
 import ./scene/lyrebird { Perch }
 import ./scene/ribbon { Ribbon }
 import ./scene/stack { Stack }

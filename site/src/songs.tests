@@ -3,7 +3,8 @@ import shading { vec2 }
 import test_tabs { BoundingBox, BrowserTab, becomes_true, css, role, wait }
 import ./helpers { open_paused, play_until, ribbon_at, skip_to, text_of, tones_at }
 import ./rules/song { Tone }
-import ./scene/fixtures { line_of, moment_of, noon_of, seen_in_flight, told_through }
+import ./rules/stories { told_through }
+import ./scene/fixtures { line_of, moment_of, noon_of, seen_in_flight }
 
 with test_tabs
 

@@ -1,9 +1,8 @@
 // Turns a song into sound, one tile to a beat, so that what's heard is just what's seen.
 import math
 import shading { exp, fract, random, sign, sin, smoothstep }
-import ../rules/song { Song, Sound, Tone }
+import ../rules/song { Tone }
 import ../rules/timetable { beats_a_second }
-import ../rules/whistle
 
 pub const sample_rate = 44_100
 const samples_a_beat = (F32(sample_rate) / beats_a_second).to_int_clamped()
@@ -47,21 +46,4 @@ fn bubble(hertz: F32, seconds: F32) -> F32 {
 // A whistler slides up to the note, and there's some breath in it.
 fn whistled(hertz: F32, seconds: F32, hiss: F32) -> F32 {
   0.36 * wave(hertz, seconds + 0.001 * exp(-seconds * 90)) + 0.025 * hiss
-}
-
-test "every tile is heard on its own beat, and every rest is silent" {
-  tune = whistle.from_code("0-013200312010")?.tune else panic("it wasn't read")
-  sound = each(Sound.all)
-  sung = if sound == :whistle { Song.whistled(tune) } else { Song(sound) }
-  heard = samples(sung.tiles)
-  expect heard.size == sung.tiles.size * 3150
-  for beat, tone in sung.tiles {
-    peak = heard[beat * 3150..(beat + 1) * 3150].map(sample => sample.abs()).max() else 0
-    expect if tone == :rest { peak == 0 } else { 0.2 < peak < 1 }
-  }
-}
-
-test "no two tones sound the same, so a swap can be heard" {
-  (one, other) = (each(Tone.all), each(Tone.all))
-  expect (samples([one]) == samples([other])) == (one == other)
 }

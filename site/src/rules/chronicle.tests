@@ -1,3 +1,5 @@
+import ./stories { whistle_on }
+
 const hammering = 0
 const creek = 1
 const first_copy = 2
@@ -58,22 +60,18 @@ test "the machines don't come back, and nor do the days" {
   expect chronicle.ring_out(1, :truck) fails Refusal.out_of_order
 }
 
-fn whistled_on(day: Int) -> Whistle {
-  whistle.from_code("{day}-103200312010") else panic("it wasn't read")
-}
-
 test "only a bird who was there can copy the whistle itself, and only afterward" {
   var chronicle = first_summer()
   expect chronicle.retell(5, Retelling { bird: 0, parent: 3 }) fails Refusal.never_heard
-  chronicle.hear_whistle(whistled_on(9))
+  chronicle.hear_whistle(whistle_on(9))
   expect chronicle.retell(10, Retelling { bird: 2, parent: 3 }) fails Refusal.never_heard
   chronicle.retell(10, Retelling { bird: 1, parent: 3 })
-  expect chronicle.tellings[4].song == Song.whistled(whistled_on(9).tune)
+  expect chronicle.tellings[4].song == Song.whistled(whistle_on(9).tune)
 }
 
 test "the whistle lends no tile to a machine's song" {
   var chronicle = first_summer()
-  chronicle.hear_whistle(whistled_on(4))
+  chronicle.hear_whistle(whistle_on(4))
   loan = Loan { beat: 0, from: 3, from_beat: 0 }
   expect chronicle.retell(5, Retelling {
     bird: 0,
@@ -84,7 +82,7 @@ test "the whistle lends no tile to a machine's song" {
 
 test "the visitor can't whistle twice, or on a day that's over" {
   var chronicle = first_summer()
-  expect chronicle.hear_whistle(whistled_on(3)) fails Refusal.out_of_order
-  chronicle.hear_whistle(whistled_on(4))
-  expect chronicle.hear_whistle(whistled_on(each(4, 5))) fails Refusal.second_whistle
+  expect chronicle.hear_whistle(whistle_on(3)) fails Refusal.out_of_order
+  chronicle.hear_whistle(whistle_on(4))
+  expect chronicle.hear_whistle(whistle_on(each(4, 5))) fails Refusal.second_whistle
 }

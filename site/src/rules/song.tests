@@ -1,3 +1,5 @@
+import ./stories { whistle_on }
+
 test "the jackhammer stutters in orange, and the truck dots evenly in white" {
   expect Song(:jackhammer).tiles[..7] == [:hammer, :hammer, :hammer, :rest, :hammer, :hammer, :rest]
   expect Song(:jackhammer).count_from(:jackhammer) == 13
@@ -27,7 +29,7 @@ test "the last orange square stays" {
 }
 
 test "a whistle keeps the rests at its ends, and one violet tile" {
-  var song = Song.whistled(whistle.from_code("0-000010203000")?.tune else panic("it wasn't read"))
+  var song = Song.whistled(whistle_on(0, tune: "000010203000").tune)
   for beat in 0..12 { song = song.swapped(beat, :drop) else song }
   expect song.tiles.map(tone => tone.name).join(" ")
     == "rest rest rest rest drop rest drop rest high rest rest rest"

@@ -1,19 +1,13 @@
-import ./whistle { Beat, Tune }
+import ./stories { told_through, whistle_on }
 
 const year_thirty = 33
-
-fn told_through(seed: Int, day: Int, whistled: Whistle? = none) -> Chronicle {
-  var story = Story(seed, whistled: whistled)
-  story.tell_through(day)
-  story.chronicle
-}
 
 fn songs_by(chronicle: Chronicle, bird: Int, day: Int) -> Int {
   chronicle.ids_on(day).count(id => chronicle.tellings[id].retelling?.bird == bird)
 }
 
 test "by year thirty the jackhammer is green, with one orange square" (seed: u32) {
-  chronicle = told_through(seed, year_thirty + 20)
+  chronicle = told_through(year_thirty + 20, seed: seed)
   late =
     chronicle.tellings.filter(told => told.day >= year_thirty and told.song.sound == :jackhammer)
   expect late.size > 20
@@ -24,7 +18,7 @@ test "by year thirty the jackhammer is green, with one orange square" (seed: u32
 }
 
 test "he sings at every dawn after the first, and most in winter" (seed: u32) {
-  chronicle = told_through(seed, 12)
+  chronicle = told_through(12, seed: seed)
   counts = List.filled_by(13, day => songs_by(chronicle, birds.elder(day), day))
   expect counts == [0, 3, 6, 3, 2, 3, 6, 3, 2, 3, 6, 3, 2]
 }
@@ -32,7 +26,7 @@ test "he sings at every dawn after the first, and most in winter" (seed: u32) {
 test "a bird who comes in summer listens for a day, and then copies that morning's songs" (
   seed: u32,
 ) {
-  chronicle = told_through(seed, 7)
+  chronicle = told_through(7, seed: seed)
   expect [4, 5, 6, 7].map(day => songs_by(chronicle, 1, day)) == [0, 2, 2, 2]
   for telling in chronicle.tellings {
     if telling.retelling is some(retelling) and retelling.bird == 1 {
@@ -51,7 +45,8 @@ test "a bird who comes in winter tries the mound's last truck exactly, and nobod
   seed: u32,
   tune: u32?,
 ) {
-  tellings = told_through(seed, 60, whistled: tune.map(number => whistle_for(number))).tellings
+  tellings =
+    told_through(60, seed: seed, whistled: tune.map(number => whistle_for(number))).tellings
   tries = tellings.filter(is_by_newcomer)
   expect tries.map(told => (told.day, told.retelling?.bird else -1))
     == [(10, 2), (22, 4), (34, 6), (46, 8), (58, 10)]
@@ -70,7 +65,7 @@ test "a bird who comes in winter tries the mound's last truck exactly, and nobod
 }
 
 test "tiles are swapped only now and then, and come from both the creek and the rain" {
-  tellings = told_through(each(0..10), year_thirty).tellings
+  tellings = told_through(year_thirty, seed: each(0..10)).tellings
   retellings = tellings.filter_map(telling => telling.retelling)
   lenders = retellings.filter_map(told => told.loan).map(loan => tellings[loan.from].song.sound)
   expect lenders.size * 2 < retellings.size
@@ -80,11 +75,11 @@ test "tiles are swapped only now and then, and come from both the creek and the 
 test "skipping ahead tells the same story as watching every day" (seed: u32) {
   var story = Story(seed)
   for day in 0..=20 { story.tell_through(day) }
-  expect story.chronicle == told_through(seed, 20)
+  expect story.chronicle == told_through(20, seed: seed)
 }
 
 test "the song is still handed down after a thousand years" {
-  chronicle = told_through(7, 1003)
+  chronicle = told_through(1003, seed: 7)
   expect songs_by(chronicle, birds.elder(1003), 1003) == 3
 }
 
@@ -123,18 +118,22 @@ fn without_first_tries(chronicle: Chronicle) -> List<Text> {
 
 // Links have been shared, so these numbers must never change.
 test "a seed tells every song that it told before anyone could whistle" {
-  expect [0, 7, 999_999].map(seed => fingerprint(without_first_tries(told_through(seed, 200))))
+  stories = [0, 7, 999_999].map(seed => told_through(200, seed: seed))
+  expect stories.map(told => fingerprint(without_first_tries(told)))
     == [132_246_255, 1_184_908_376, 1_901_408_656]
 }
 
 // Nor must these. The whistles come before, on and just before a young bird's first day.
 test "a seed and a whistle tell every song that they told before a young bird had a first try" {
-  links: List<(Int, Text)> = [
-    (7, "5-103200312010"), (7, "10-103200312010"), (0, "9-111111111111"), (42, "4-000010203000"),
+  links = [
+    (7, whistle_on(5, tune: "103200312010")),
+    (7, whistle_on(10, tune: "103200312010")),
+    (0, whistle_on(9, tune: "111111111111")),
+    (42, whistle_on(4, tune: "000010203000")),
   ]
-  prints = links.map(((seed, code)) => {
-    whistled = whistle.from_code(code) else panic("it wasn't read")
-    fingerprint(without_first_tries(told_through(seed, 200, whistled: whistled)))
+
+  prints = links.map(((seed, whistled)) => {
+    fingerprint(without_first_tries(told_through(200, seed: seed, whistled: whistled)))
   })
 
   expect prints == [1_228_478_582, 823_773_345, 3_073_784_630, 2_396_919_031]
@@ -144,7 +143,7 @@ test "a seed and a whistle tell every song that they told before a young bird ha
 fn any_whistle(edit rng: Rng, day: Int, notes: Int) -> Whistle {
   var digits = List.filled_by(12, beat => if beat < notes { "{rng.between(1, 3)}" } else { "0" })
   rng.shuffle(edit digits)
-  whistle.from_code("{day}-{digits.join("")}") else panic("it wasn't read")
+  whistle_on(day, tune: digits.join(""))
 }
 
 // The seasons and the birds come round every twelve days, so these days are of every kind.
@@ -155,8 +154,8 @@ fn whistle_for(seed: Int) -> Whistle {
 }
 
 test "a whistle changes no other song, swap or rain" (seed: u32, tune: u32) {
-  expect without_whistle(told_through(seed, 60, whistled: whistle_for(tune)))
-    == without_whistle(told_through(seed, 60))
+  expect without_whistle(told_through(60, seed: seed, whistled: whistle_for(tune)))
+    == without_whistle(told_through(60, seed: seed))
 }
 
 test "the same seed and whistle tell the same story, whatever was whistled before" (
@@ -173,7 +172,7 @@ test "the same seed and whistle tell the same story, whatever was whistled befor
   (told, whistled) = (story.days, last.map(number => whistle_for(number)))
   story = story.retold_with(whistled)
   expect story.days >= told
-  expect story.chronicle == told_through(seed, story.days - 1, whistled: whistled)
+  expect story.chronicle == told_through(story.days - 1, seed: seed, whistled: whistled)
 }
 
 // A plain model of who makes each of a day's sounds, leaving out the water.
@@ -197,7 +196,7 @@ fn expected_order(whistle_day: Int, day: Int) -> List<Text> {
 test "the whistle ends its day, and then each bird sings it once a day, after his machines" {
   var rng = random.new(1)
   whistle_day = each(0..21)
-  chronicle = told_through(whistle_day, 40, whistled: any_whistle(edit rng, whistle_day, 7))
+  chronicle = told_through(40, seed: whistle_day, whistled: any_whistle(edit rng, whistle_day, 7))
   for day in 0..=40 {
     heard = chronicle.ids_on(day).map(id => chronicle.tellings[id])
     order = heard[heard.count(told => told.song.sound.is_water)..].map(told => {
@@ -211,7 +210,7 @@ test "the whistle ends its day, and then each bird sings it once a day, after hi
 
 test "the first copy is exact, and a young bird copies that morning's version" (seed: u32) {
   whistled = whistle_for(seed)
-  tellings = told_through(seed, 60, whistled: whistled).tellings
+  tellings = told_through(60, seed: seed, whistled: whistled).tellings
   whistles = tellings.filter(told => told.song.sound == :whistle)
   expect whistles[1].song.tiles == whistled.tune.map(beat => beat.tone)
   for told in whistles[1..] {
@@ -227,7 +226,7 @@ test "the first copy is exact, and a young bird copies that morning's version" (
 
 fn expect_gradual_wear(seed: Int, whistled: Whistle) {
   notes = whistled.tune.count(beat => beat != :rest)
-  tellings = told_through(seed, whistled.day + 60, whistled: whistled).tellings
+  tellings = told_through(whistled.day + 60, seed: seed, whistled: whistled).tellings
   for told in tellings.filter(told => told.song.sound == :whistle) {
     Retelling { bird, parent, loan } = told.retelling else continue
     (violet, before) = (told.song.count_from(:whistle), tellings[parent].song.count_from(:whistle))
@@ -261,7 +260,7 @@ test "a whistle on the last day that takes one wears away like any other" (seed:
 
 test "the whistle is swapped only now and then, and takes from both the creek and the rain" {
   var rng = random.new(1)
-  tellings = told_through(each(0..10), 100, whistled: any_whistle(edit rng, 5, 12)).tellings
+  tellings = told_through(100, seed: each(0..10), whistled: any_whistle(edit rng, 5, 12)).tellings
   copies = tellings.filter(told => told.song.sound == :whistle).filter_map(told => told.retelling)
   lenders = copies.filter_map(told => told.loan).map(loan => tellings[loan.from].song.sound)
   expect 11 < lenders.size < copies.size / 2

@@ -1,9 +1,8 @@
-import ../rules/story { Story }
+import ../rules/stories { told_through }
 
 fn tiles_showing_crew(day: Int, seconds: F32) -> Int {
-  var story = Story(1)
-  story.tell_through(day)
-  crew = Crew(story.chronicle, Timetable(story.chronicle, day), seconds)
+  told = told_through(day, seed: 1)
+  crew = Crew(told, Timetable(told, day), seconds)
   pieces().count(piece => piece.part is :worksite(spot) and crew.color_at(spot, 0.5) is not none)
 }
 

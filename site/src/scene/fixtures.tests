@@ -4,7 +4,7 @@ import ../mosaic/color { hex }
 import ../mosaic/grid { Cell }
 import ../rules/chronicle { Chronicle }
 import ../rules/song { Tone }
-import ../rules/story { Story }
+import ../rules/stories { told_through, usual_seed }
 import ../rules/timetable { Timetable }
 import ../rules/whistle { Whistle }
 import ./air { Air, ink, tone_code }
@@ -12,26 +12,10 @@ import ./gully { Tile }
 import ./picture { Picture }
 import ./ribbon { Ribbon }
 
-// The page tests open the story with this seed.
-pub const usual_seed = 7
-
-// It has seven notes, and rests at beats 2, 5, 6, 10 and 12.
-pub const usual_tune = "103200312010"
-
-pub fn whistle_on(day: Int, tune: Str = usual_tune) -> Whistle {
-  whistle.from_code("{day}-{tune}") else panic("it wasn't read")
-}
-
-pub fn told_through(day: Int, seed: Int = usual_seed, whistled: Whistle? = none) -> Chronicle {
-  var story = Story(seed, whistled: whistled)
-  story.tell_through(day)
-  story.chronicle
-}
-
-pub fn noon_of(day: Int, clock: F32 = 0, whistled: Whistle? = none) -> Picture {
-  told = told_through(day, whistled: whistled)
+pub fn noon_of(day: Int, seed: Int = usual_seed, whistled: Whistle? = none) -> Picture {
+  told = told_through(day, seed: seed, whistled: whistled)
   today = Timetable(told, day)
-  Picture(told, today, today.noon, clock)
+  Picture(told, today, today.noon, 0)
 }
 
 pub fn moment_of(day: Int, seconds: F32, clock: F32 = 0) -> Picture {

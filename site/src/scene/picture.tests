@@ -1,18 +1,15 @@
 import shading { rgb, white }
 import ../mosaic/color { hex }
 import ../rules/birds
-import ../rules/story { Story }
 import ./gully { Gully }
-import ./fixtures {
-  brightness, difference, moment_of, noon_of, shown_on, told_through, tone_shown_by, whistle_on,
-}
+import ../rules/stories { told_through, whistle_on }
+import ./fixtures { brightness, difference, moment_of, noon_of, shown_on, tone_shown_by }
 
 test "a tile that's flying past never changes a song that has landed" {
-  var story = Story(7)
-  story.tell_through(6)
-  timetable = Timetable(story.chronicle, 6)
+  told = told_through(6)
+  timetable = Timetable(told, 6)
   for tick in 0..(timetable.noon * 20).to_int_clamped() {
-    moment = Picture(story.chronicle, timetable, F32(tick) / 20, 0)
+    moment = Picture(told, timetable, F32(tick) / 20, 0)
     songs = moment.songs()
     for sung in moment.ribbons.filter(sung => sung.start + 2.5 <= moment.seconds) {
       for beat, tone in sung.telling.song.tiles {

@@ -1,12 +1,10 @@
 import ../rules/chronicle { Retelling, Telling }
-import ../rules/story { Story }
 import ../rules/timetable { beats_a_second }
-import ./fixtures { told_through, whistle_on }
+import ../rules/stories { told_through, whistle_on }
 
 fn pose_at(perch: Perch, day: Int, seconds: F32) -> Pose {
-  var story = Story(1)
-  story.tell_through(day)
-  Pose(perch, story.chronicle, Timetable(story.chronicle, day), seconds)
+  told = told_through(day, seed: 1)
+  Pose(perch, told, Timetable(told, day), seconds)
 }
 
 test "he wakes, throws his tail forward to sing, and lowers it for the night" {

@@ -1,12 +1,6 @@
-import ../rules/story { Story }
-import ./fixtures { moment_of, noon_of, seen_in_flight, told_through, tone_shown_by, whistle_on }
+import ../rules/stories { told_through, whistle_on }
+import ./fixtures { moment_of, noon_of, seen_in_flight, tone_shown_by }
 import ./gully { Gully }
-
-fn ribbons_on(seed: Int, day: Int) -> List<Ribbon> {
-  var story = Story(seed)
-  story.tell_through(day)
-  ribbons_for(story.chronicle, Timetable(story.chronicle, day))
-}
 
 fn cells(ribbon: Ribbon) -> List<Cell> {
   List.filled_by(ribbon.telling.song.tiles.size, beat => ribbon.lane.moved(beat, 0))
@@ -55,7 +49,7 @@ test "the whistle itself rises from the wall's bottom edge" {
 test "each beat of a ribbon comes to rest on exactly one tile of the wall" {
   var tiles_in = Map<Cell, Int>()
   for tile in Gully().tiles { tiles_in.get_or_insert(tile.cell, 0) += 1 }
-  ribbons = List.filled_by(14, day => day).flat_map(day => ribbons_on(1, day))
+  ribbons = List.filled_by(14, day => day).flat_map(day => noon_of(day, seed: 1).ribbons)
     + [0, 5].flat_map(day => noon_of(day, whistled: whistle_on(0)).ribbons)
   expect Set.of(ribbons.map(ribbon => ribbon.lane)).size == 15
   for cell in ribbons.flat_map(cells) { expect tiles_in.get(cell) == 1 }
@@ -63,7 +57,7 @@ test "each beat of a ribbon comes to rest on exactly one tile of the wall" {
 
 test "a bird's song sets out from his own beak, and nothing of it shows before then" {
   (day, bird, perch) = each((5, 0, Perch.mound), (5, 1, Perch.log), (10, 2, Perch.log))
-  sung = ribbons_on(7, day).first_where(hung => hung.telling.retelling?.bird == bird)
+  sung = noon_of(day).ribbons.first_where(hung => hung.telling.retelling?.bird == bird)
     else panic("he didn't sing")
   beak = grid.cell_at(perch.beak())
   var tints = Air()
@@ -112,7 +106,7 @@ test "all morning, a touch reaches the nearest flying tile that's next to it, an
 test "a borrowed tile opens the creek or the rain, even before the bird begins" {
   var lenders = Set<Sound>(), early = 0
   for day in 2..20 {
-    ribbons = ribbons_on(7, day)
+    ribbons = noon_of(day).ribbons
     for sung in ribbons {
       loan = sung.telling.retelling?.loan else continue
       lender = ribbons.first_where(other => other.id == loan.from) else panic("nobody lent it")

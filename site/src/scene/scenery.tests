@@ -1,7 +1,8 @@
 // Each test looks at the finished picture, so that it fails wherever on the way an effect is lost.
 import ../mosaic/courses { taper }
 import ../rules/timetable { Timetable }
-import ./fixtures { brightness, shown_on, told_through }
+import ../rules/stories { told_through }
+import ./fixtures { brightness, shown_on }
 import ./gully { Gully }
 import ./land { Terrain }
 import ./picture { Picture }

@@ -1,7 +1,8 @@
 import shading { white }
 import ../rules/song { Tone }
 import ../rules/timetable { Timetable }
-import ./fixtures { line_of, told_through, tone_shown_by, whistle_on }
+import ../rules/stories { told_through, whistle_on }
+import ./fixtures { line_of, tone_shown_by }
 import ./gully { Gully }
 
 test "every page has the song and the machine, and the pages show each ancestor once, in order" {
