@@ -4,6 +4,7 @@ import ./helpers {
   Mute, beats_shown, has_whistle, make_tune, open_paused, press, skip_to, song_titles, text_of,
   tones_at, whistle_at,
 }
+import ./places { elders_jackhammer }
 import ./rules/song { Tone }
 import ./rules/stories { usual_tune, whistle_on }
 import ./scene/fixtures { noon_of }
@@ -107,7 +108,7 @@ fn expect_songs_of(tab: BrowserTab, day: Int, whistle_day: Int?) {
   ribbons = noon_of(day, whistled: whistle_day.map(on => whistle_on(on))).ribbons
   expect tab.count(css(".song")) == ribbons.size
   for sung in ribbons.filter(sung => sung.telling.song.sound == :whistle) {
-    expect tones_at(tab, sung.lane.column, sung.lane.row, 12) == sung.telling.song.tiles
+    expect tones_at(tab, sung.lane, 12) == sung.telling.song.tiles
   }
 }
 
@@ -152,7 +153,7 @@ test "whistling puts a chance seed in the address, with no new step for Back" wi
   tab = open_paused(seed: 3)
   tab.visit("/?whistle=nonsense")
   skip_to(tab, 33)
-  jackhammer = tones_at(tab, 51, 34, 19)
+  jackhammer = tones_at(tab, elders_jackhammer, 19)
   press(tab, "Whistle")
   make_tune(tab, "111000000000")
   press(tab, "Whistle it")
@@ -162,7 +163,7 @@ test "whistling puts a chance seed in the address, with no new step for Back" wi
   expect text_of(tab, ".aside") == ""
   tab.reload()
   wait(1s)
-  expect tones_at(tab, 51, 34, 19) == jackhammer and whistle_at(tab) == "111000000000"
+  expect tones_at(tab, elders_jackhammer, 19) == jackhammer and whistle_at(tab) == "111000000000"
   tab.back()
   expect tab.address() == "/?seed=3"
 }

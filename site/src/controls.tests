@@ -70,9 +70,7 @@ test "of eight songs in a winter, Hurry lets the first and the fifth be heard, a
   expect Speaker.play.calls.map(call => call.args.tiles)
     == (if is_hurried { [songs[0], songs[1], songs[5]] } else { songs })
   expect Speaker.hush.calls.size == 0
-  for i, sung in ribbons {
-    expect tones_at(tab, sung.lane.column, sung.lane.row, songs[i].size) == songs[i]
-  }
+  for i, sung in ribbons { expect tones_at(tab, sung.lane, songs[i].size) == songs[i] }
 }
 
 test "a whistle is heard in its turn, but Hurry doesn't let it sound over another song"

@@ -4,6 +4,7 @@ import test_tabs { BrowserTab, TestColor, becomes_true, css, open_blank_tab, wai
 import ./audio/speaker { Speaker }
 import ./mosaic/grid { Cell }
 import ./mosaic/wall
+import ./places { elders_whistle }
 import ./rules/song { Tone }
 import ./rules/stories { usual_seed }
 import ./scene/fixtures { tone_shown_by }
@@ -61,22 +62,23 @@ pub fn colors_at(tab: BrowserTab, places: [Vec2]) -> List<TestColor> {
 }
 
 // The colors on the canvas of `count` cells in a row.
-pub fn colors_from(tab: BrowserTab, column: Int, row: Int, count: Int) -> List<TestColor> {
-  colors_at(tab, List.filled_by(count, i => (Cell { column: column + i, row }).center()))
+pub fn colors_from(tab: BrowserTab, first: Cell, count: Int) -> List<TestColor> {
+  colors_at(tab, List.filled_by(count, i => first.moved(i, 0).center()))
 }
 
 // Unlike `ribbon_at`, this tells the creek's three tiles apart, and the rain's two.
-pub fn tones_at(tab: BrowserTab, column: Int, row: Int, count: Int) -> List<Tone> {
-  colors_from(tab, column, row, count).map(seen => {
-    tone_shown_by(rgb(F32(seen.r), F32(seen.g), F32(seen.b)) / 255)
-      else panic("no one tone is colored {seen.r} {seen.g} {seen.b}, as a tile in row {row} is")
+pub fn tones_at(tab: BrowserTab, first: Cell, count: Int) -> List<Tone> {
+  colors_from(tab, first, count).map(seen => {
+    tone_shown_by(rgb(F32(seen.r), F32(seen.g), F32(seen.b)) / 255) else panic(
+      "no one tone is colored {seen.r} {seen.g} {seen.b}, as a tile in row {first.row} is"
+    )
   })
 }
 
 // The whistle that's on the canvas for the visitor or the bird on the mound, written as in an
 // address, with a ~ for a tile from the creek or the rain.
-pub fn whistle_at(tab: BrowserTab, column: Int = 54, row: Int = 29) -> Text {
-  tones_at(tab, column, row, 12).map(digit).join("")
+pub fn whistle_at(tab: BrowserTab, first: Cell = elders_whistle) -> Text {
+  tones_at(tab, first, 12).map(digit).join("")
 }
 
 table digit(tone: Tone) -> Text {
@@ -121,8 +123,8 @@ pub fn has_whistle(tab: BrowserTab) -> Bool {
 }
 
 // Reads a ribbon off the canvas as Orange, White, Red, green and blue, with a dot for a dark tile.
-pub fn ribbon_at(tab: BrowserTab, column: Int, row: Int) -> Text {
-  colors_from(tab, column, row, 19).map(letter).join("")
+pub fn ribbon_at(tab: BrowserTab, first: Cell) -> Text {
+  colors_from(tab, first, 19).map(letter).join("")
 }
 
 fn letter(color: TestColor) -> Text {

@@ -5,6 +5,7 @@ import ./helpers {
   count_violet, has_whistle, open_paused, press, tones_at, ribbon_at, skip_to, song_titles, text_of,
   whistle_at,
 }
+import ./places { crews_truck, elders_jackhammer, elders_whistle }
 import ./rules/stories { told_through, usual_tune }
 
 with test_tabs
@@ -31,7 +32,8 @@ test "the day after, Wattle gives the tune back, and Myrtle copies him" {
   rows = "Wattle, year 3 | heard from the visitor | The visitor, year 2 | the whistle"
   expect text_of(tab, ".who, .what") == rows
   expect text_of(tab, ".aside") == "1 retelling, 1 bird and 0 swaps away from the whistle."
-  expect [29, 32].map(row => whistle_at(tab, row: row)) == [usual_tune, usual_tune]
+  expect [0, 3].map(down => whistle_at(tab, first: elders_whistle.moved(0, down)))
+    == [usual_tune, usual_tune]
   tab.press("escape")
   tab.click("The whistle, as Myrtle sings it")
   expect text_of(tab, ".who, .what") == "Myrtle, year 3 | learned from Wattle | {rows}"
@@ -99,7 +101,8 @@ test "the last day that takes a whistle opens too" {
 test "a whistle that can't be read leaves the usual story, and the page says so" {
   set_time_limit(240s)
   tab = open_paused()
-  opening = (song_titles(tab), ribbon_at(tab, 74, 15), text_of(tab, "h2, .caption, .years span"))
+  opening =
+    (song_titles(tab), ribbon_at(tab, crews_truck), text_of(tab, "h2, .caption, .years span"))
   expect not tab.is_visible(unread)
   codes: List<Text> = [
     "5-100000000002", "5-1032", "5-103200312014", "-1-103200312010", "1000-103200312010", "",
@@ -108,8 +111,11 @@ test "a whistle that can't be read leaves the usual story, and the page says so"
   for code in codes {
     tab.visit("/?seed=7&whistle={code}")
     expect tab.is_visible(unread)
-    expect (song_titles(tab), ribbon_at(tab, 74, 15), text_of(tab, "h2, .caption, .years span"))
-      == opening
+    expect (
+      song_titles(tab),
+      ribbon_at(tab, crews_truck),
+      text_of(tab, "h2, .caption, .years span"),
+    ) == opening
     for day in [5, 33] {
       skip_to(tab, day)
       expect not has_whistle(tab) and not tab.is_visible(unread)
@@ -131,7 +137,7 @@ test "a seed that can't be read keeps its whistle, and the page says so until it
   skip_to(tab, 30)
   expect tab.is_visible(unread_seed) and tab.address() == "/?seed=7x&whistle=30-{usual_tune}"
 
-  jackhammer = tones_at(tab, 51, 34, 19)
+  jackhammer = tones_at(tab, elders_jackhammer, 19)
   press(tab, "Whistle")
   press(tab, each("Whistle it", "Take it back"))
   for day in [0, 31, 30] {
@@ -141,7 +147,8 @@ test "a seed that can't be read keeps its whistle, and the page says so until it
 
   tab.reload()
   skip_to(tab, 30)
-  expect tones_at(tab, 51, 34, 19) == jackhammer and not text_of(tab, ".aside").contains("address")
+  expect tones_at(tab, elders_jackhammer, 19) == jackhammer
+    and not text_of(tab, ".aside").contains("address")
 }
 
 test "with no whistle, the page says what it couldn't read on the crew's two days" {
@@ -224,6 +231,6 @@ test "any address tells the story that it was sent with, or says which part it c
     sung = told_through(33, seed: seed).tellings
         .first_where(sung => { sung.day == 33 and sung.song.sound == :jackhammer })
       else panic("he didn't sing it")
-    expect tones_at(tab, 51, 34, 19) == sung.song.tiles
+    expect tones_at(tab, elders_jackhammer, 19) == sung.song.tiles
   }
 }

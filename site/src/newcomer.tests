@@ -2,6 +2,7 @@
 import test_tabs { becomes_true, css, role, wait }
 import ./audio/speaker { Speaker }
 import ./helpers { Mute, open_paused, play_until, press, ribbon_at, skip_to, song_titles, text_of }
+import ./places { elders_fifth_song, elders_second_song, youngsters_first_song }
 import ./rules/stories { usual_tune }
 import ./scene/fixtures { noon_of }
 
@@ -18,8 +19,8 @@ test "in the winter of year 7, Bracken's only song is Myrtle's truck, and it ope
   titles = song_titles(tab)
   expect titles.size == 9 and titles.last() == first_try
   expect titles.count(title => title.contains("Bracken")) == 1
-  expect ribbon_at(tab, 61, 39) == "W..W..W..W..g..W..g"
-  expect ribbon_at(tab, 41, 13) == "W..W..W..W..g..W..g"
+  expect ribbon_at(tab, youngsters_first_song) == "W..W..W..W..g..W..g"
+  expect ribbon_at(tab, elders_fifth_song) == "W..W..W..W..g..W..g"
 
   press(tab, first_try)
   expect text_of(tab, ".caption") == first_try and tab.count(css(".who")) == 5
@@ -69,7 +70,8 @@ test "Hurry shows a first try, but doesn't let it sound over Myrtle" with Speake
   tab.click("Hurry")
   expect becomes_true(30s, () => tab.is_visible(first_try))
   wait(1s)
-  expect text_of(tab, ".caption") == trying and ribbon_at(tab, 61, 39) == "W..W..W..W..g..W..g"
+  expect text_of(tab, ".caption") == trying
+    and ribbon_at(tab, youngsters_first_song) == "W..W..W..W..g..W..g"
 
   // These are the creek, the rain, and Myrtle's first and fifth.
   ribbons = noon_of(10).ribbons
@@ -113,8 +115,8 @@ test "Tussock copies the later of Banksia's two trucks" {
   tab = open_paused(whistle_code: "5-{usual_tune}")
   skip_to(tab, 34)
   expect text_of(tab, "h2") == "Winter, year 31"
-  (earlier, later) = (ribbon_at(tab, 49, 24), ribbon_at(tab, 41, 13))
-  expect earlier[9] == 'b' and later[9] == 'g' and ribbon_at(tab, 61, 39) == later
+  (earlier, later) = (ribbon_at(tab, elders_second_song), ribbon_at(tab, elders_fifth_song))
+  expect earlier[9] == 'b' and later[9] == 'g' and ribbon_at(tab, youngsters_first_song) == later
   press(tab, "The reversing truck, as Tussock sings it")
   expect text_of(tab, ".aside") == "37 retellings, 7 birds and 7 swaps away from the machine."
 }

@@ -6,6 +6,7 @@ import ./labels { title }
 import ./mosaic/grid { Cell }
 import ./mosaic/shape { Shape }
 import ./mosaic/wall
+import ./places { elders_whistle }
 import ./rules/birds
 import ./rules/timetable { Timetable }
 import ./rules/stories { told_through, usual_tune, whistle_on }
@@ -248,7 +249,7 @@ test "any phone on its side shows the whole page, on any day and with any stack 
 
 // The tune's tiles, the beats, the advice and the buttons are all in the window, and apart.
 fn expect_whole_composer(tab: BrowserTab, width: Int, height: Int) {
-  tiles = tiles_from(Cell { column: 54, row: 29 }, 12)
+  tiles = tiles_from(elders_whistle, 12)
   expect_in_sight(tab, tiles, width, height)
   parts = tab.bounding_boxes(css(".frame, footer button, .aside"))
   expect parts[1..].filter(part => not is_in_window(part, width, height)) == []
@@ -271,7 +272,7 @@ test "on a phone, a tune is made without sliding, and the fullest day then has r
   make_tune(tab, usual_tune)
   expect_whole_composer(tab, width, height)
   press(tab, "Whistle it")
-  expect_in_sight(tab, tiles_from(Cell { column: 54, row: 29 }, 12), width, height)
+  expect_in_sight(tab, tiles_from(elders_whistle, 12), width, height)
 
   skip_to(tab, 30)
   expect text_of(tab, "h2") == "Winter, year 27" and tab.bounding_box(css("main")).y == 0.0

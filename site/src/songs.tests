@@ -2,6 +2,7 @@ import random
 import shading { vec2 }
 import test_tabs { BoundingBox, BrowserTab, becomes_true, css, role, wait }
 import ./helpers { open_paused, play_until, ribbon_at, skip_to, text_of, tones_at }
+import ./places { elders_jackhammer, stacked_at }
 import ./rules/song { Tone }
 import ./rules/stories { told_through }
 import ./scene/fixtures { line_of, moment_of, noon_of, seen_in_flight }
@@ -40,7 +41,7 @@ fn rows_beside(tab: BrowserTab, selector: Str) -> List<List<Tone>> {
   tab.bounding_boxes(css(selector)).map(box => {
     inner_end = (canvas.x + canvas.width / 2.0).clamp(box.x, box.x + box.width)
     at = vec2(F32(inner_end - canvas.x), F32(box.y + box.height / 2.0 - canvas.y))
-    tones_at(tab, 51, grid.cell_at(at * (wall.width / F32(canvas.width))).row, 19)
+    tones_at(tab, stacked_at(grid.cell_at(at * (wall.width / F32(canvas.width))).row), 19)
   })
 }
 
@@ -77,7 +78,7 @@ test "a touched song has its ancestors beneath it, a tile apart, back to the mac
   set_time_limit(120s)
   tab = open_paused()
   skip_to(tab, 9)
-  song = ribbon_at(tab, 51, 34)
+  song = ribbon_at(tab, elders_jackhammer)
   touch_first_song(tab)
   expect text_of(tab, ".caption") == "The jackhammer, as Myrtle sings it"
 
@@ -87,7 +88,8 @@ test "a touched song has its ancestors beneath it, a tile apart, back to the mac
 
   changes = tab.texts(css(".what"))
   expect changes[changes.size - 2] == "heard on the road · sung 2 times"
-  rows = List.filled_by(changes.size, i => ribbon_at(tab, 51, 34 + 3 * i))
+  rows =
+    List.filled_by(changes.size, i => ribbon_at(tab, stacked_at(elders_jackhammer.row + 3 * i)))
   expect rows[0] == song and rows.last() == "OOO.OO.OOO..O.O.OOO"
   expect changes.last() == "the jackhammer"
   for i in 1..rows.size {
