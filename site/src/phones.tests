@@ -1,4 +1,4 @@
-// What a small window shows, without the visitor's sliding or scrolling.
+// What a small window shows, and what it slides or scrolls into view.
 import random { Rng }
 import test_tabs { BoundingBox, BrowserTab, css, wait }
 import ./helpers { make_tune, open_paused, play_until, press, skip_to, text_of }
@@ -327,4 +327,84 @@ test "the smallest phone on its side has room for the words about a whistle" {
     skip_to(tab, day)
     expect_whole_page(tab, 608, 336)
   }
+}
+
+test "it fits a phone, and slides a touched song's ancestors into view" {
+  set_time_limit(120s)
+  tab = open_paused(width: 360, height: 740)
+  expect not tab.overflows_horizontally(css("html"))
+  tab.resize(390, 800)
+  skip_to(tab, 9)
+  tab.click("The jackhammer, as Myrtle sings it")
+  wait(1s)
+  labels = tab.bounding_boxes(css(".who, .what"))
+  expect labels.size > 10 and labels.all(box => box.x >= 0.0 and box.x + box.width <= 390.0)
+}
+
+test "on a phone that's held sideways, a touched song stays on the screen" {
+  set_time_limit(120s)
+  tab = open_paused(width: 844, height: 390)
+  tab.tap("The jackhammer itself")
+  wait(1s)
+  expect tab.bounding_box(css(".who")).y >= 0.0
+}
+
+test "a touched song stays on the screen when the phone is turned upright" {
+  set_time_limit(120s)
+  tab = open_paused(width: 844, height: 390)
+  tab.tap("The jackhammer itself")
+  wait(1s)
+  tab.resize(390, 844)
+  wait(1s)
+  expect tab.bounding_box(css(".what")).x <= 390.0
+}
+
+fn any_small_window(edit rng: Rng) -> (Int, Int) { (rng.between(320, 950), rng.between(280, 700)) }
+
+// The touched song is in the window, and so is each ancestor that there's room for beneath it.
+fn expect_stack_in_window(tab: BrowserTab, width: Int, height: Int) {
+  (lefts, rights) = (tab.bounding_boxes(css(".who")), tab.bounding_boxes(css(".what")))
+  margins = 60.0
+  for row, left in lefts {
+    if left.y - lefts[0].y > F64(height) - margins { break }
+
+    // A row's tiles lie between its two labels.
+    expect left.x + left.width >= 0.0 and rights[row].x <= F64(width)
+    for label in [left, rights[row]] { expect 0.0 <= label.y <= F64(height) - label.height }
+  }
+}
+
+test "any song's ancestors come into any window, and stay in it when it changes shape" {
+  set_time_limit(240s)
+  tab = open_paused()
+  var rng = random.new(1)
+  for _ in 0..16 {
+    day = rng.between(0, 33)
+    sung = rng.choice(noon_of(day).ribbons) else panic("the day is silent")
+    (width, height) = any_small_window(edit rng)
+    tab.resize(width, height)
+    skip_to(tab, day)
+    tab.tap(css("#song-{sung.id}"))
+    wait(1s)
+    expect_stack_in_window(tab, width, height)
+
+    (new_width, new_height) = any_small_window(edit rng)
+    tab.resize(new_width, new_height)
+    wait(1s)
+    expect_stack_in_window(tab, new_width, new_height)
+    tab.press("escape")
+  }
+}
+
+test "a visitor can scroll down a stack, even as that hides the phone's address bar" {
+  set_time_limit(120s)
+  tab = open_paused(width: 844, height: 200)
+  skip_to(tab, 33)
+  tab.tap("The jackhammer, as Banksia sings it")
+  wait(1s)
+  tab.scroll_by(css(".backdrop"), 0.0, 150.0)
+  tab.resize(844, 250)
+  wait(1s)
+  rows = tab.bounding_boxes(css(".who"))
+  expect rows[0].y < 0.0 and rows[rows.size - 1].y < 200.0
 }

@@ -1,3 +1,4 @@
+// What the page plays aloud, and when.
 import random
 import test_tabs { becomes_true, css, role, wait }
 import ./audio/speaker { Speaker }
