@@ -25,6 +25,18 @@ test "a seed tells the same story whatever else is in the address" {
   }
 }
 
+test "whistling, or taking it back, drops all else that was in the address" {
+  set_time_limit(120s)
+  (button, address) =
+    each(("Whistle it", "/?seed=7&whistle=5-{usual_tune}"), ("Take it back", "/?seed=7"))
+
+  tab = open_paused()
+  tab.visit("/?from=mail&seed=7&whistle=5-{usual_tune}#top")
+  press(tab, "Whistle")
+  press(tab, button)
+  expect tab.address() == address
+}
+
 test "the last day that takes a whistle opens too" {
   set_time_limit(120s)
   tab = open_paused(whistle_code: "999-{usual_tune}")

@@ -4,7 +4,7 @@ import test_tabs { BoundingBox, BrowserTab, becomes_true, css, role, wait }
 import ./helpers { open_paused, play_until, ribbon_at, skip_to, text_of, tones_at }
 import ./places { elders_jackhammer, stacked_at }
 import ./rules/song { Tone }
-import ./rules/stories { told_through }
+import ./rules/stories { told_through, usual_tune }
 import ./scene/fixtures { line_of, moment_of, noon_of, seen_in_flight }
 
 with test_tabs
@@ -115,6 +115,17 @@ test "only a song that has begun can be touched, and a machine has no ancestors"
   expect tab.is_focused(role(:button, "The jackhammer itself")) and tab.is_visible("Play")
 }
 
+test "the slider reads out its date, and the rain's stack is the gully's one row" {
+  set_time_limit(120s)
+  tab = open_paused()
+  skip_to(tab, 10)
+  expect tab.attribute("Years", "aria-valuetext") == "Winter, year 7"
+  tab.click("The rain itself")
+  expect text_of(tab, ".who, .what") == "The gully, year 7 | the rain"
+  expect text_of(tab, ".aside") == "It has no ancestors. This is where a song begins."
+  expect text_of(tab, "footer button") == "Hear it | Back to the gully"
+}
+
 test "the story waits for the ancestors, and a double click leaves them open" {
   set_time_limit(120s)
   tab = open_paused()
@@ -156,6 +167,18 @@ test "a very long line is folded, and still ends at the machine" {
   tab.click("Back to the gully")
   touch_first_song(tab)
   expect tab.texts(css(".who")) == first_page
+}
+
+test "when the birds' names come round again, a second Wattle has the jackhammer's whole line" {
+  set_time_limit(120s)
+  tab = open_paused(whistle_code: "40-{usual_tune}")
+  skip_to(tab, 56)
+  expect text_of(tab, "h2, .caption")
+    == "Summer, year 53 | Sedge is gone. Wattle 2 takes the mound, and has never heard a machine."
+  tab.click("The jackhammer, as Wattle 2 sings it")
+  expect text_of(tab, ".aside") == "92 retellings, 10 birds and 24 swaps away from the machine."
+  expect tab.count(css(".who")) == 24 and text_of(tab, ".fold") == "9 earlier versions…"
+  expect tab.texts(css(".who"))[0] == "Wattle 2, years 52–53"
 }
 
 test "songs that have faded into the night can't be touched" {

@@ -2,7 +2,7 @@
 import random
 import test_tabs { becomes_true, css, role, wait }
 import ./audio/speaker { Speaker }
-import ./helpers { Mute, open_paused, skip_to, text_of, tones_at }
+import ./helpers { Mute, open_paused, press, skip_to, text_of, tones_at }
 import ./rules/song { Tone }
 import ./rules/stories { usual_tune, whistle_on }
 import ./scene/fixtures { noon_of }
@@ -38,6 +38,39 @@ test "ancestors are played from the machine up, until they're closed"
   expect Speaker.play.calls.map(call => call.args.tiles.count(tone => tone == :hammer))
     == [13, 13, 12, 11]
   expect Speaker.hush.calls.size == 1
+}
+
+test "a stack's rows sound 1.7 seconds apart, and the button says Stop until they're over"
+    with test_tabs, Speaker = Mute {} {
+  set_time_limit(120s)
+  tab = open_paused(whistle_code: "5-{usual_tune}")
+  skip_to(tab, 6)
+  press(tab, "The whistle, as Myrtle sings it")
+  tab.click("Hear it change")
+  for singer in ["The visitor, year 2", "Wattle, year 3", "Myrtle, year 3"] {
+    expect text_of(tab, ".sounding .who") == singer and tab.is_visible("Stop")
+    wait(1699ms)
+    expect text_of(tab, ".sounding .who") == singer
+    wait(1ms)
+  }
+
+  wait(900ms)
+  expect tab.count(css(".sounding")) == 0 and tab.is_visible("Hear it change")
+  expect Speaker.play.calls.size == 3
+}
+
+test "turning a fold stops a long stack's sound" with test_tabs, Speaker = Mute {} {
+  set_time_limit(120s)
+  tab = open_paused(whistle_code: "40-{usual_tune}")
+  skip_to(tab, 56)
+  press(tab, "The jackhammer, as Wattle 2 sings it")
+  press(tab, "Hear it change")
+  expect tab.count(css(".sounding")) == 1 and Speaker.hush.calls.size == 0
+  tab.click("9 earlier versions…")
+  expect tab.count(css(".sounding")) == 0 and tab.is_visible("Hear it change")
+  expect tab.count(css(".who")) == 11 and text_of(tab, ".fold") == "22 later versions…"
+  wait(4s)
+  expect Speaker.play.calls.size == 1 and Speaker.hush.calls.size == 1
 }
 
 test "the browser's own speaker can be started, stopped and started again" with test_tabs {
