@@ -14,7 +14,7 @@ fn current_picture() -> Picture {
     ..moment,
     stack: player.ancestors,
     stack_age: player.stack_age,
-    sounding_rung: player.sounding_rung,
+    sounding_row: player.sounding_row,
     draft: player.draft,
   }
 }

@@ -58,7 +58,7 @@ pub view Controls() {
 
 // This takes the place of the narration and the controls while a song's ancestors are showing.
 pub view AboutSong(sung: Ribbon) {
-  live is_reciting = player.sounding_rung is not none
+  live is_reciting = player.sounding_row is not none
 
   <div class="words">
     <p class="caption">{labels.title(sung.telling)}</p>

@@ -45,7 +45,7 @@ fn tiles_from(first: Cell, count: Int) -> List<Shape> {
 }
 
 fn expect_whole_labels(tab: BrowserTab, shown: Stack, width: Int, height: Int) {
-  tiles = boxes_of(tab, shown.rungs.flat_map(rung => tiles_from(rung.cell, shown.beats)))
+  tiles = boxes_of(tab, shown.rows.flat_map(row => tiles_from(row.cell, shown.beats)))
   for side in [css(".who"), css(".what")] {
     labels = tab.bounding_boxes(side)
     expect cut_off(tab, labels, width, height) == []

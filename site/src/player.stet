@@ -46,8 +46,8 @@ pub var touched: Ribbon? = none
 pub var stack_age: F32 = 0
 var stack_page = 0
 
-// The rung of the stack that's being played aloud.
-pub var sounding_rung: Int? = none
+// The row of the stack that's being played aloud.
+pub var sounding_row: Int? = none
 
 // The tune that the visitor is making. The story waits for this too.
 pub var draft: List<Beat>? = none
@@ -166,22 +166,22 @@ pub fn turn_page(step: Int) {
 pub action recite() {
   skip if running
 
-  rungs = @ancestors?.rungs else return
+  rows = @ancestors?.rows else return
   Speaker.wake()
-  for i, rung in reverse rungs {
-    telling = rung.telling else continue
-    @sounding_rung = i
+  for i, row in reverse rows {
+    telling = row.telling else continue
+    @sounding_row = i
     Speaker.play(telling.song.tiles)
     await sleep(time_per_ancestor)
   }
 
-  @sounding_rung = none
+  @sounding_row = none
 }
 
 pub fn stop_reciting() {
   recite.stop()
   hush()
-  @sounding_rung = none
+  @sounding_row = none
 }
 
 pub fn close() {

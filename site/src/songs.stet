@@ -6,7 +6,7 @@ import ./mosaic/grid { Cell }
 import ./mosaic/wall
 import ./player
 import ./scene/ribbon { Ribbon, flying_near }
-import ./scene/stack { Rung, Stack }
+import ./scene/stack { Row, Stack }
 
 fn percent_across(columns: Int) -> F64 { F64(columns) * 100.0 / F64(grid.columns) }
 fn percent_down(cell: Cell) -> F64 { F64(cell.center().y / wall.height * 100) }
@@ -57,17 +57,17 @@ pub view Ancestors(shown: Stack) {
     }
   ></div>
   <ol class="ancestors" aria-label="Ancestors" tabindex="-1">
-    for i, rung in shown.rungs key i {
-      <Ancestor rung={rung} beats={shown.beats} is_sounding={player.sounding_rung == i}/>
+    for i, row in shown.rows key i {
+      <Ancestor row={row} beats={shown.beats} is_sounding={player.sounding_row == i}/>
     }
   </ol>
 }
 
-view Ancestor(rung: Rung, beats: Int, is_sounding: Bool) {
-  (before, after) = (rung.cell.moved(-1, 0), rung.cell.moved(beats, 0))
+view Ancestor(row: Row, beats: Int, is_sounding: Bool) {
+  (before, after) = (row.cell.moved(-1, 0), row.cell.moved(beats, 0))
 
   <li class.sounding={is_sounding}>
-    match rung.entry {
+    match row.entry {
       :version(version) => {
         <span
           class="who"
@@ -86,12 +86,12 @@ view Ancestor(rung: Rung, beats: Int, is_sounding: Bool) {
         </span>
       }
       :later_fold(count) => <Fold
-        rung={rung}
+        row={row}
         label={count.with_noun("later version", "later versions")}
         step={-1}
       />
       :earlier_fold(count) => <Fold
-        rung={rung}
+        row={row}
         label={count.with_noun("earlier version", "earlier versions")}
         step={1}
       />
@@ -99,10 +99,10 @@ view Ancestor(rung: Rung, beats: Int, is_sounding: Bool) {
   </li>
 }
 
-view Fold(rung: Rung, label: Str, step: Int) {
+view Fold(row: Row, label: Str, step: Int) {
   <button
     class="fold link"
-    style.top="{percent_down(Cell { ..rung.cell, column: grid.columns / 2 })}%"
+    style.top="{percent_down(Cell { ..row.cell, column: grid.columns / 2 })}%"
     on.click={player.turn_page(step)}
   >
     "{label}…"

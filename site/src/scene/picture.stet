@@ -23,7 +23,7 @@ pub data Picture {
   crew: Crew,
   stack: Stack? = none,
   stack_age: F32 = 0,
-  sounding_rung: Int? = none,
+  sounding_row: Int? = none,
   draft: List<Beat>? = none,
 }
 
@@ -56,7 +56,7 @@ pub fn Picture.colors(self, tiles: [Tile]) -> List<u32> {
 fn Picture.songs(self) -> Air {
   var songs = Air()
   if @stack is some(ancestors) {
-    ancestors.lay(edit songs, @stack_age, @sounding_rung)
+    ancestors.lay(edit songs, @stack_age, @sounding_row)
     return songs
   }
 

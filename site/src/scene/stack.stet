@@ -7,12 +7,14 @@ import ./air { Air, ink, tone_color }
 import ./ribbon { Ribbon }
 
 const middle_column = 60
-const top_row = 6
-const bottom_row = 56
-const most_rungs = (bottom_row - top_row) / 2 + 1
+
+// A stack's rows lie between these two rows of the grid, with a gap beneath each.
+const top = 6
+const bottom = 56
+const most_rows = (bottom - top) / 2 + 1
 
 // A longer line is shown a page at a time, between the song, two folds and the machine.
-const page_size = most_rungs - 4
+const page_size = most_rows - 4
 
 // The song glides to the top of the stack, and then its ancestors unroll.
 const gliding_seconds: F32 = 0.5
@@ -21,53 +23,49 @@ pub const opening_seconds: F32 = 1.6
 // A fold stands for so many versions that are on other pages.
 pub type Entry = version(Version) | later_fold(Int) | earlier_fold(Int)
 
-// `cell` is where its first tile goes, and `telling` is the first one of its version.
-pub data Rung { entry: Entry, telling: Telling?, cell: Cell }
+// One row of a stack. `cell` is where its first tile goes, and `telling` is the first one of its
+// version.
+pub data Row { entry: Entry, telling: Telling?, cell: Cell }
 
 // `lane` is where the song was when it was touched.
-pub data Stack { lane: Cell, beats: Int, rungs: List<Rung> }
+pub data Stack { lane: Cell, beats: Int, rows: List<Row> }
 
 pub fn Stack.new(chronicle: Chronicle, touched: Ribbon, page: Int) -> Stack {
-  // The rungs are the touched song's own line, and each holds its version's tiles.
-  claim accounts_for(
-    result.rungs.map(rung => rung.entry),
-    lineage.trace_back(chronicle, touched.id),
-  )
-  claim every rung in result.rungs {
-    if rung.entry is :version(version) {
-      rung.telling == chronicle.tellings.get(version.first)
+  // The rows are the touched song's own line, and each holds its version's tiles.
+  claim accounts_for(result.rows.map(row => row.entry), lineage.trace_back(chronicle, touched.id))
+  claim every row in result.rows {
+    if row.entry is :version(version) {
+      row.telling == chronicle.tellings.get(version.first)
     } else {
-      rung.telling is none
+      row.telling is none
     }
   }
 
-  // Each rung is straight beneath the last, so the rhythm lines up, and none runs off the wall.
-  claim every i in 1..result.rungs.size {
-    is_beneath(result.rungs[i].cell, result.rungs[i - 1].cell)
-  }
+  // Each row is straight beneath the last, so the rhythm lines up, and none runs off the wall.
+  claim every i in 1..result.rows.size { is_beneath(result.rows[i].cell, result.rows[i - 1].cell) }
 
-  claim every rung in result.rungs {
-    min(top_row, touched.lane.row) <= rung.cell.row <= bottom_row
-      and 0 <= rung.cell.column <= grid.columns - touched.telling.song.tiles.size
+  claim every row in result.rows {
+    min(top, touched.lane.row) <= row.cell.row <= bottom
+      and 0 <= row.cell.column <= grid.columns - touched.telling.song.tiles.size
   }
 
   entries = folded(lineage.trace_back(chronicle, touched.id), page)
   beats = touched.telling.song.tiles.size
-  spacing = if (entries.size - 1) * 3 <= bottom_row - top_row { 3 } else { 2 }
+  spacing = if (entries.size - 1) * 3 <= bottom - top { 3 } else { 2 }
 
   // The song keeps its height if there's room beneath it, and otherwise the stack is centered.
-  lowest = bottom_row - (entries.size - 1) * spacing
-  first_row = if touched.lane.row <= lowest { touched.lane.row } else { (top_row + lowest) / 2 }
-  rungs = List.filled_by(entries.size, i => Rung {
+  lowest = bottom - (entries.size - 1) * spacing
+  highest = if touched.lane.row <= lowest { touched.lane.row } else { (top + lowest) / 2 }
+  rows = List.filled_by(entries.size, i => Row {
     entry: entries[i],
     telling: if entries[i] is :version(version) { chronicle.tellings[version.first] } else { none },
-    cell: Cell { column: middle_column - beats / 2, row: first_row + i * spacing },
+    cell: Cell { column: middle_column - beats / 2, row: highest + i * spacing },
   })
 
-  Stack { lane: touched.lane, beats, rungs }
+  Stack { lane: touched.lane, beats, rows }
 }
 
-// There's a row between them, for a swapped tile to cast its color on.
+// There's a gap between them, for a swapped tile to cast its color on.
 spec fn is_beneath(lower: Cell, upper: Cell) -> Bool {
   lower.column == upper.column and lower.row >= upper.row + 2
 }
@@ -92,13 +90,13 @@ spec fn span(entry: Entry) -> Int {
 
 fn folded(versions: [Version], page: Int) -> List<Entry> {
   proved require versions.size > 0
-  claim accounts_for(result, versions) and result.size <= most_rungs
-  claim if versions.size <= most_rungs {
+  claim accounts_for(result, versions) and result.size <= most_rows
+  claim if versions.size <= most_rows {
     every entry in result { entry is :version(_) }
   }
 
   all = versions.map(version => Entry.version(version))
-  if all.size <= most_rungs { return all }
+  if all.size <= most_rows { return all }
 
   root = all.size - 1
   from = 1 + page * page_size
@@ -111,19 +109,19 @@ fn folded(versions: [Version], page: Int) -> List<Entry> {
   entries
 }
 
-// `age` is how many seconds ago the song was touched. While one rung is `sounding`, the rest are
+// `age` is how many seconds ago the song was touched. While one row is `sounding`, the rest are
 // dim.
 pub fn Stack.lay(self, edit air: Air, age: F32, sounding: Int?) {
   glided = smoothstep(0, gliding_seconds, age)
   dim_gully(edit air, glided)
-  unrolled = smoothstep(gliding_seconds, opening_seconds, age) * F32(@rungs.size)
-  for i, rung in @rungs {
-    telling = rung.telling else continue
+  unrolled = smoothstep(gliding_seconds, opening_seconds, age) * F32(@rows.size)
+  for i, row in @rows {
+    telling = row.telling else continue
     brightness: F32 = if sounding is none or sounding == i { 1 } else { 0.35 }
     if i == 0 {
-      lay_version(edit air, telling, between(@lane, rung.cell, glided), brightness)
+      lay_version(edit air, telling, between(@lane, row.cell, glided), brightness)
     } else {
-      lay_version(edit air, telling, rung.cell, brightness * smoothstep(0, 1, unrolled - F32(i)))
+      lay_version(edit air, telling, row.cell, brightness * smoothstep(0, 1, unrolled - F32(i)))
     }
   }
 }

@@ -32,7 +32,7 @@ test "every page has the song and the machine, and the pages show each ancestor 
 test "each beat of a stack lies on exactly one tile of the wall" {
   var tiles_in = Map<Cell, Int>()
   for tile in Gully().tiles { tiles_in.get_or_insert(tile.cell, 0) += 1 }
-  for row in top_row..=bottom_row {
+  for row in top..=bottom {
     for column in 51..70 { expect tiles_in.get(Cell { column, row }) == 1 }
   }
 }
@@ -103,7 +103,7 @@ test "while an ancestor is played aloud, its row is the only bright one" {
   sung = ribbon.ribbons_for(told, Timetable(told, 9))[1]
   line = line_of(told, sung.id)
   expect line.size > 5
-  for rung, tiles in line {
-    expect rows_shown(Stack(told, sung, 0), sounding: rung) == [between_rests(tiles)]
+  for row, tiles in line {
+    expect rows_shown(Stack(told, sung, 0), sounding: row) == [between_rests(tiles)]
   }
 }
