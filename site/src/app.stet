@@ -7,9 +7,9 @@ import ./composer { Composer }
 import ./controls { AboutSong, Controls, Narration }
 import ./double_press { Shield }
 import ./narrator
-import ./player
 import ./scene/framing
 import ./songs { Ancestors, Songs }
+import ./state/player
 
 with Speaker = WebSpeaker {}
 

@@ -1,9 +1,10 @@
 // Shows the wall on a canvas. It's the only file that draws, and all that it does is recolor tiles.
 import browser
 import ./mosaic/wall { pixels_high, pixels_wide }
-import ./player
 import ./scene/gully { Gully }
 import ./scene/picture { Picture }
+import ./state/player
+import ./state/sound
 
 // The tiles don't move, so about thirty pictures a second look smooth, and spare the battery.
 const ms_between_pictures = 28.0
@@ -14,7 +15,7 @@ fn current_picture() -> Picture {
     ..moment,
     stack: player.ancestors,
     stack_age: player.stack_age,
-    sounding_row: player.sounding_row,
+    sounding_row: sound.sounding_row,
     draft: player.draft,
   }
 }

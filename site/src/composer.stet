@@ -1,9 +1,9 @@
 // Where the visitor makes a tune. It takes the place of the narration and the controls.
 import ./double_press
-import ./player
 import ./rules/calendar
 import ./rules/whistle { Beat, Tune }
 import ./scene/air
+import ./state/player
 
 // Why the day that's showing takes no whistle, if it doesn't.
 pub live lateness: Text? = if player.day > whistle.last_day {

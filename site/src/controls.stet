@@ -3,18 +3,20 @@ import ./composer
 import ./double_press
 import ./labels
 import ./narrator
-import ./player
 import ./rules/calendar
 import ./scene/ribbon { Ribbon }
+import ./state/address
+import ./state/player
+import ./state/sound
 
 pub view Narration() {
   live caption = narrator.caption(player.tale.chronicle, player.today, player.seconds)
   live news = narrator.news(player.tale.chronicle, player.today, player.seconds)
-  live notice = narrator.address_notice(player.has_unread_seed, player.has_unread_whistle)
+  live notice = address.notice(player.tale, player.day)
 
   <div class="words">
     <p class="caption">{@caption}</p>
-    if player.is_near_opening and @notice is some(notice) {
+    if @notice is some(notice) {
       <p class="aside" role="alert">{notice}</p>
     } else {
       <p class="aside">{@news else ""}</p>
@@ -47,8 +49,8 @@ pub view Controls() {
     <button aria-pressed={player.is_hurried} on.click={player.toggle_hurry()}>
       <Icon name={icons.fast_forward}/>"Hurry"
     </button>
-    <button aria-pressed={player.is_audible} on.click={player.toggle_sound()}>
-      <Icon name={if player.is_audible { icons.volume_2 } else { icons.volume_x }}/>"Sound"
+    <button aria-pressed={sound.is_on} on.click={sound.toggle()}>
+      <Icon name={if sound.is_on { icons.volume_2 } else { icons.volume_x }}/>"Sound"
     </button>
     <button id="whistle" data-tip={composer.lateness} on.click={player.open_draft()}>
       <Icon name={icons.music}/>"Whistle"
@@ -58,14 +60,18 @@ pub view Controls() {
 
 // This takes the place of the narration and the controls while a song's ancestors are showing.
 pub view AboutSong(sung: Ribbon) {
-  live is_reciting = player.sounding_row is not none
+  live is_reciting = sound.sounding_row is not none
 
   <div class="words">
     <p class="caption">{labels.title(sung.telling)}</p>
     <p class="aside">{labels.summary(player.tale.chronicle, sung.id)}</p>
   </div>
   <div class="controls">
-    <button on.click={if @is_reciting { player.stop_reciting() } else { player.recite() }}>
+    <button
+      on.click={
+        if @is_reciting { sound.hush() } else { sound.recite(player.ancestors?.rows else return) }
+      }
+    >
       <Icon name={if @is_reciting { icons.square } else { icons.volume_2 }}/>
       if @is_reciting {
         "Stop"

@@ -4,9 +4,10 @@ import ./double_press
 import ./labels
 import ./mosaic/grid { Cell }
 import ./mosaic/wall
-import ./player
 import ./scene/ribbon { Ribbon, flying_near }
 import ./scene/stack { Row, Stack }
+import ./state/player
+import ./state/sound
 
 fn percent_across(columns: Int) -> F64 { F64(columns) * 100.0 / F64(grid.columns) }
 fn percent_down(cell: Cell) -> F64 { F64(cell.center().y / wall.height * 100) }
@@ -58,7 +59,7 @@ pub view Ancestors(shown: Stack) {
   ></div>
   <ol class="ancestors" aria-label="Ancestors" tabindex="-1">
     for i, row in shown.rows key i {
-      <Ancestor row={row} beats={shown.beats} is_sounding={player.sounding_row == i}/>
+      <Ancestor row={row} beats={shown.beats} is_sounding={sound.sounding_row == i}/>
     }
   </ol>
 }

@@ -39,7 +39,7 @@ pub fn Story.new(seed: Int, whistled: Whistle? = none) -> Story {
 }
 
 // The same days are told again from the start, so nothing is left of an earlier whistle.
-pub fn Story.retold_with(self, whistled: Whistle?) -> Story {
+pub fn Story.restarted_with(self, whistled: Whistle?) -> Story {
   claim result.seed == @seed and result.whistled == whistled and result.days >= @days
 
   var story = Story(@seed, whistled: whistled)

@@ -166,11 +166,11 @@ test "the same seed and whistle tell the same story, whatever was whistled befor
   var story = Story(seed)
   for tune in tunes[..min(tunes.size, 4)] {
     story.tell_through(story.days + 2)
-    story = story.retold_with(tune.map(number => whistle_for(number)))
+    story = story.restarted_with(tune.map(number => whistle_for(number)))
   }
 
   (told, whistled) = (story.days, last.map(number => whistle_for(number)))
-  story = story.retold_with(whistled)
+  story = story.restarted_with(whistled)
   expect story.days >= told
   expect story.chronicle == told_through(story.days - 1, seed: seed, whistled: whistled)
 }

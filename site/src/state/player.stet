@@ -1,13 +1,11 @@
 // The page's state: which story is being told, and how far it has got.
-import router
-import ./audio/speaker { Speaker }
-import ./rules/calendar
-import ./rules/song { Song }
-import ./rules/story { Story }
-import ./rules/timetable { Timetable, beats_a_second }
-import ./rules/whistle { Beat, Day, Tune, Whistle }
-import ./scene/ribbon { Ribbon }
-import ./scene/stack { Stack }
+import ../rules/calendar
+import ../rules/timetable { Timetable }
+import ../rules/whistle { Beat, Day, Tune, Whistle }
+import ../scene/ribbon { Ribbon }
+import ../scene/stack { Stack }
+import ./address
+import ./sound
 
 // A hidden tab gets no frames, so a longer gap than this doesn't move the story any further.
 const longest_frame_ms = 500.0
@@ -22,21 +20,15 @@ const first_horizon = 33
 const years_past_whistle = 30
 
 const hurried_pace = 4.0
-const time_per_ancestor = 1700ms
 
-pub var tale = Story(chosen_seed() else Random.below(1_000_000), whistled: sent_whistle())
-pub var day = opening_day(@tale.whistled)
+pub var tale = address.read_story()
+pub var day = address.opening_day(@tale)
 pub live today = Timetable(@tale.chronicle, @day)
 
 // An address with a whistle opens at noon of its day.
 pub var seconds = if @tale.whistled is none { opening_seconds } else { @today.noon }
 pub var is_playing = not wants_less_motion()
 pub var is_hurried = false
-pub var is_audible = false
-
-// When the last song to be heard is over, leaving out the water. It's in milliseconds on the
-// frames' clock, since a song goes on sounding while the story is paused.
-var quiet_at = 0.0
 
 // How long the mist and the water have been moving. They don't hurry.
 pub var clock = 0.0
@@ -46,19 +38,12 @@ pub var touched: Ribbon? = none
 pub var stack_age: F32 = 0
 var stack_page = 0
 
-// The row of the stack that's being played aloud.
-pub var sounding_row: Int? = none
-
 // The tune that the visitor is making. The story waits for this too.
 pub var draft: List<Beat>? = none
 pub live is_composing = @draft is not none
 
 pub live horizon = max(least_horizon(@tale.whistled), @tale.days - 1)
-pub live has_unread_seed = router.query("seed") is not none and chosen_seed() is none
-pub live has_unread_whistle = router.query("whistle") is not none and @tale.whistled is none
 
-// Whether this is the day that the address opens at, or the next.
-pub live is_near_opening = 0 <= @day - opening_day(@tale.whistled) <= 1
 pub live ribbons = ribbon.ribbons_for(@tale.chronicle, @today)
 
 pub live ribbons_in_air = @ribbons.filter(sung => {
@@ -68,13 +53,6 @@ pub live ribbons_in_air = @ribbons.filter(sung => {
 pub live ancestors = @touched.map(sung => Stack(@tale.chronicle, sung, @stack_page))
 
 fn wants_less_motion() -> Bool { Window.matches_media("(prefers-reduced-motion: reduce)") }
-
-// An address with "?seed=7" always tells the same story.
-fn chosen_seed() -> Int? { router.query("seed")?.to_int() }
-
-fn sent_whistle() -> Whistle? { whistle.from_code(try router.query("whistle")) }
-
-fn opening_day(whistled: Whistle?) -> Int { whistled?.day else 0 }
 
 fn least_horizon(whistled: Whistle?) -> Int {
   original = whistled else return first_horizon
@@ -97,27 +75,12 @@ fn advance(passed: F64, now: F64) {
   before = @seconds
   @seconds += F32(if @is_hurried { passed * hurried_pace } else { passed })
   for sung in @ribbons {
-    if @is_audible and before <= sung.start < @seconds { sound(sung.telling.song, now) }
+    if before <= sung.start < @seconds { sound.begin_song(sung.telling.song, now, @is_hurried) }
   }
 
   if @seconds < @today.length { return }
   @seconds = 0
   turn_to(@day + 1)
-}
-
-// Songs keep their own tempo in a hurry, so there's no time for all of them to be heard.
-fn sound(song: Song, now: F64) {
-  if not song.sound.is_water {
-    if @is_hurried and now < @quiet_at { return }
-    @quiet_at = now + F64(song.tiles.size) * 1000.0 / F64(beats_a_second)
-  }
-
-  Speaker.play(song.tiles)
-}
-
-fn hush() {
-  Speaker.hush()
-  @quiet_at = 0.0
 }
 
 fn turn_to(new_day: Int) {
@@ -139,11 +102,6 @@ pub fn toggle_hurry() {
   if @is_hurried { @is_playing = true }
 }
 
-pub fn toggle_sound() {
-  @is_audible = not @is_audible
-  if @is_audible { Speaker.wake() } else { hush() }
-}
-
 pub action open(sung: Ribbon) {
   restart if running
 
@@ -158,35 +116,13 @@ pub action open(sung: Ribbon) {
 }
 
 pub fn turn_page(step: Int) {
-  stop_reciting()
+  sound.hush()
   @stack_page += step
-}
-
-// Plays the stack aloud, from the machine up.
-pub action recite() {
-  skip if running
-
-  rows = @ancestors?.rows else return
-  Speaker.wake()
-  for i, row in reverse rows {
-    telling = row.telling else continue
-    @sounding_row = i
-    Speaker.play(telling.song.tiles)
-    await sleep(time_per_ancestor)
-  }
-
-  @sounding_row = none
-}
-
-pub fn stop_reciting() {
-  recite.stop()
-  hush()
-  @sounding_row = none
 }
 
 pub fn close() {
   sung = @touched else return
-  stop_reciting()
+  sound.hush()
   Window.focus("song-{sung.id}")
   @touched = none
 }
@@ -205,37 +141,32 @@ pub fn step_beat(index: Int) {
 
 pub fn hear_draft() {
   beats = @draft else return
-  Speaker.wake()
-  hush()
-  Speaker.play(beats.map(beat => beat.tone))
+  sound.play_alone(beats.map(beat => beat.tone))
 }
 
 // It does nothing if the tune is too short, or the day too late.
 pub fn whistle_draft() {
   beats = @draft else return
   (some(in_time), some(tune)) = (Day.of(@day), Tune.of(beats)) else return
-  retell(Whistle { day: in_time, tune })
+  start_over(Whistle { day: in_time, tune })
 
   // The whistle is the day's last sound.
   if @is_playing { @seconds = @today.cues[@today.cues.size - 1].start }
 }
 
-pub fn take_back() { retell(none) }
+pub fn take_back() { start_over(none) }
 
 // The day is a different length now, so this goes to its noon.
-fn retell(whistled: Whistle?) {
-  @tale = @tale.retold_with(whistled)
+fn start_over(whistled: Whistle?) {
+  @tale = @tale.restarted_with(whistled)
   skip_to(@day)
   close_draft()
-  match whistled {
-    some(sent) => router.replace("?seed={@tale.seed}&whistle={sent.code()}")
-    none => router.replace("?seed={@tale.seed}")
-  }
+  address.write_story(@tale)
 }
 
 pub fn close_draft() {
   if not @is_composing { return }
-  hush()
+  sound.hush()
   Window.focus("whistle")
   @draft = none
 }
