@@ -9,6 +9,7 @@ import ./double_press { Shield }
 import ./narrator
 import ./scene/framing
 import ./songs { Ancestors, Songs }
+import ./state/panel
 import ./state/player
 
 with Speaker = WebSpeaker {}
@@ -17,11 +18,13 @@ const config = site.Config { base: "./" }
 
 // A narrow screen shows only part of the wall. This is how far across its middle should be: on the
 // stack or the tune that's being made, or else on the day's songs and singers.
-live point_of_interest = if player.touched is not none or player.is_composing {
-  0.505
-} else {
-  framing.middle_of(player.day, player.ribbons)
+live point_of_interest = match panel.showing {
+  :narration => framing.middle_of(player.day, player.ribbons)
+  :stack(_) | :beats(_) => 0.505
 }
+
+// Opening the beats moves the view, and pressing one doesn't.
+live is_composing = panel.showing is :beats(_)
 
 // The widths of the frame and of the wall. The window's height isn't watched, since a phone's
 // changes whenever scrolling hides its address bar.
@@ -37,17 +40,17 @@ task watch_widths {
 }
 
 task bring_into_view {
-  restart on @point_of_interest, @widths, player.day, player.ancestors, player.is_composing
+  restart on @point_of_interest, @widths, player.day, panel.open_stack, @is_composing
 
   await next_draw()
 
   // Opening a stack puts the focus in the footer, which scrolls a short window past the song.
-  if player.ancestors is not none {
+  if panel.open_stack is not none {
     document.element(".ancestors .who").scroll_into_view(block: :nearest)
   }
 
   // The focus brings only the first beat into a short window, and not the buttons beneath it.
-  if player.is_composing {
+  if @is_composing {
     document.element("footer .controls").scroll_into_view(block: :nearest)
   }
 
@@ -58,14 +61,7 @@ task bring_into_view {
 view Page() {
   live tally = narrator.tally(player.tale.chronicle, player.today, player.seconds)
 
-  <main
-    class="dark"
-    on.keydown={double_press.filter_key(event)}
-    on.keydown.escape={
-      player.close()
-      player.close_draft()
-    }
-  >
+  <main class="dark" on.keydown={double_press.filter_key(event)} on.keydown.escape={panel.close()}>
     <header>
       <hgroup>
         <h1>"After the Road Crew Left"</h1>
@@ -79,22 +75,22 @@ view Page() {
     <div class="frame">
       <div class="wall">
         <Mosaic/>
-        if player.ancestors is some(shown) {
-          <Ancestors shown={shown}/>
-        } else if not player.is_composing {
-          <Songs/>
+        match panel.showing {
+          :narration => <Songs/>
+          :stack(shown) => <Ancestors shown={shown}/>
+          :beats(_) => {}
         }
       </div>
     </div>
     <p class="slide-hint">"‹ slide to look along the gully ›"</p>
     <footer>
-      if player.touched is some(sung) {
-        <AboutSong sung={sung}/>
-      } else if player.draft is some(beats) {
-        <Composer beats={beats}/>
-      } else {
-        <Narration/>
-        <Controls/>
+      match panel.showing {
+        :narration => {
+          <Narration/>
+          <Controls/>
+        }
+        :stack(shown) => <AboutSong shown={shown}/>
+        :beats(beats) => <Composer beats={beats}/>
       }
     </footer>
     <Shield/>

@@ -3,6 +3,8 @@ import browser
 import ./mosaic/wall { pixels_high, pixels_wide }
 import ./scene/gully { Gully }
 import ./scene/picture { Picture }
+import ./state/ancestry
+import ./state/panel
 import ./state/player
 import ./state/sound
 
@@ -13,10 +15,10 @@ fn current_picture() -> Picture {
   moment = Picture(player.tale.chronicle, player.today, player.seconds, F32(player.clock))
   Picture {
     ..moment,
-    stack: player.ancestors,
-    stack_age: player.stack_age,
+    stack: panel.open_stack,
+    stack_age: ancestry.stack_age,
     sounding_row: sound.sounding_row,
-    draft: player.draft,
+    draft: panel.open_beats,
   }
 }
 

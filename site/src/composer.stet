@@ -1,8 +1,9 @@
 // Where the visitor makes a tune. It takes the place of the narration and the controls.
-import ./double_press
 import ./rules/calendar
 import ./rules/whistle { Beat, Tune }
 import ./scene/air
+import ./state/draft
+import ./state/panel
 import ./state/player
 
 // Why the day that's showing takes no whistle, if it doesn't.
@@ -28,36 +29,19 @@ pub view Composer(beats: List<Beat>) {
     </p>
   </div>
   <div class="controls choices">
-    <button on.click={player.hear_draft()}>"Hear it"</button>
+    <button on.click={draft.hear()}>"Hear it"</button>
     <button
       class="whistle-it"
       aria-disabled={@obstacle is not none}
       aria-describedby="advice"
-      on.click={
-        player.whistle_draft()
-        if not player.is_composing { double_press.guard(event) }
-      }
+      on.click={draft.whistle_it(event)}
     >
       "Whistle it"
     </button>
     if player.tale.whistled is not none {
-      <button
-        on.click={
-          player.take_back()
-          double_press.guard(event)
-        }
-      >
-        "Take it back"
-      </button>
+      <button on.click={draft.take_back(event)}>"Take it back"</button>
     }
-    <button
-      on.click={
-        player.close_draft()
-        double_press.guard(event)
-      }
-    >
-      "Cancel"
-    </button>
+    <button on.click={panel.close_by(event)}>"Cancel"</button>
   </div>
 }
 
@@ -69,7 +53,7 @@ view BeatButton(index: Int, beat: Beat) {
     aria-label="Beat {index + 1}, {beat.name}"
     style.background-color="rgb({code >> 16} {(code >> 8) & 255} {code & 255})"
     autofocus={index == 0}
-    on.click={player.step_beat(index)}
+    on.click={draft.step_beat(index)}
   >
     "{index + 1}"
   </button>

@@ -1,11 +1,12 @@
 import icons { Icon }
 import ./composer
-import ./double_press
 import ./labels
 import ./narrator
 import ./rules/calendar
-import ./scene/ribbon { Ribbon }
+import ./scene/stack { Stack }
 import ./state/address
+import ./state/draft
+import ./state/panel
 import ./state/player
 import ./state/sound
 
@@ -52,42 +53,33 @@ pub view Controls() {
     <button aria-pressed={sound.is_on} on.click={sound.toggle()}>
       <Icon name={if sound.is_on { icons.volume_2 } else { icons.volume_x }}/>"Sound"
     </button>
-    <button id="whistle" data-tip={composer.lateness} on.click={player.open_draft()}>
+    <button id="whistle" data-tip={composer.lateness} on.click={draft.begin()}>
       <Icon name={icons.music}/>"Whistle"
     </button>
   </div>
 }
 
 // This takes the place of the narration and the controls while a song's ancestors are showing.
-pub view AboutSong(sung: Ribbon) {
+pub view AboutSong(shown: Stack) {
   live is_reciting = sound.sounding_row is not none
+  live sung = shown.touched
 
   <div class="words">
-    <p class="caption">{labels.title(sung.telling)}</p>
-    <p class="aside">{labels.summary(player.tale.chronicle, sung.id)}</p>
+    <p class="caption">{labels.title(@sung.telling)}</p>
+    <p class="aside">{labels.summary(player.tale.chronicle, @sung.id)}</p>
   </div>
   <div class="controls">
-    <button
-      on.click={
-        if @is_reciting { sound.hush() } else { sound.recite(player.ancestors?.rows else return) }
-      }
-    >
+    <button on.click={if @is_reciting { sound.hush() } else { sound.recite(shown.rows) }}>
       <Icon name={if @is_reciting { icons.square } else { icons.volume_2 }}/>
       if @is_reciting {
         "Stop"
-      } else if sung.telling.retelling is none {
+      } else if @sung.telling.retelling is none {
         "Hear it"
       } else {
         "Hear it change"
       }
     </button>
-    <button
-      autofocus
-      on.click={
-        player.close()
-        double_press.guard(event)
-      }
-    >
+    <button autofocus on.click={panel.close_by(event)}>
       <Icon name={icons.x}/>"Back to the gully"
     </button>
   </div>

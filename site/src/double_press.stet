@@ -10,7 +10,7 @@ type Place = point(x: F64, y: F64) | keyboard
 
 var guarded: Place? = none
 
-// Call this from the click that closed something.
+// `click` is the one that closed something.
 pub action guard(click: PointerEvent) {
   restart if running
 

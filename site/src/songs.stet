@@ -1,11 +1,12 @@
 // What lies over the wall: clear places to touch the songs, and the labels of a stack of ancestors.
 import shading { vec2 }
-import ./double_press
 import ./labels
 import ./mosaic/grid { Cell }
 import ./mosaic/wall
 import ./scene/ribbon { Ribbon, flying_near }
 import ./scene/stack { Row, Stack }
+import ./state/ancestry
+import ./state/panel
 import ./state/player
 import ./state/sound
 
@@ -26,7 +27,7 @@ pub view Songs() {
     class="songs"
     role="presentation"
     on.pointerdown={@caught = if event.target_is_self { song_flying_under(event) } else { none }}
-    on.click={if event.target_is_self and @caught is some(sung) { player.open(sung) }}
+    on.click={if event.target_is_self and @caught is some(sung) { ancestry.unroll(sung) }}
   >
     <SongButtons/>
   </div>
@@ -43,20 +44,13 @@ view SongButtons() {
       style.left="{percent_across(ribbon.lane.column - 1)}%"
       style.width="{percent_across(beats + 2)}%"
       style.top="{percent_down(ribbon.lane.moved(beats / 2, 0))}%"
-      on.click={player.open(ribbon)}
+      on.click={ancestry.unroll(ribbon)}
     ></button>
   }
 }
 
 pub view Ancestors(shown: Stack) {
-  <div
-    class="backdrop"
-    role="presentation"
-    on.click={
-      player.close()
-      double_press.guard(event)
-    }
-  ></div>
+  <div class="backdrop" role="presentation" on.click={panel.close_by(event)}></div>
   <ol class="ancestors" aria-label="Ancestors" tabindex="-1">
     for i, row in shown.rows key i {
       <Ancestor row={row} beats={shown.beats} is_sounding={sound.sounding_row == i}/>
@@ -104,7 +98,7 @@ view Fold(row: Row, label: Str, step: Int) {
   <button
     class="fold link"
     style.top="{percent_down(Cell { ..row.cell, column: grid.columns / 2 })}%"
-    on.click={player.turn_page(step)}
+    on.click={ancestry.turn_page(step)}
   >
     "{label}…"
   </button>

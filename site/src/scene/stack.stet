@@ -27,8 +27,8 @@ pub type Entry = version(Version) | later_fold(Int) | earlier_fold(Int)
 // version.
 pub data Row { entry: Entry, telling: Telling?, cell: Cell }
 
-// `lane` is where the song was when it was touched.
-pub data Stack { lane: Cell, beats: Int, rows: List<Row> }
+// One page of a touched song's ancestors. Pages are counted from 0.
+pub data Stack { touched: Ribbon, page: Int, beats: Int, rows: List<Row> }
 
 pub fn Stack.new(chronicle: Chronicle, touched: Ribbon, page: Int) -> Stack {
   // The rows are the touched song's own line, and each holds its version's tiles.
@@ -62,7 +62,7 @@ pub fn Stack.new(chronicle: Chronicle, touched: Ribbon, page: Int) -> Stack {
     cell: Cell { column: middle_column - beats / 2, row: highest + i * spacing },
   })
 
-  Stack { lane: touched.lane, beats, rows }
+  Stack { touched, page, beats, rows }
 }
 
 // There's a gap between them, for a swapped tile to cast its color on.
@@ -119,7 +119,7 @@ pub fn Stack.lay(self, edit air: Air, age: F32, sounding: Int?) {
     telling = row.telling else continue
     brightness: F32 = if sounding is none or sounding == i { 1 } else { 0.35 }
     if i == 0 {
-      lay_version(edit air, telling, between(@lane, row.cell, glided), brightness)
+      lay_version(edit air, telling, between(@touched.lane, row.cell, glided), brightness)
     } else {
       lay_version(edit air, telling, row.cell, brightness * smoothstep(0, 1, unrolled - F32(i)))
     }

@@ -1,10 +1,10 @@
-// The page's state: which story is being told, and how far it has got.
+// Which story is being told, and how far it has got.
 import ../rules/calendar
 import ../rules/timetable { Timetable }
-import ../rules/whistle { Beat, Day, Tune, Whistle }
-import ../scene/ribbon { Ribbon }
-import ../scene/stack { Stack }
+import ../rules/whistle { Whistle }
+import ../scene/ribbon
 import ./address
+import ./panel
 import ./sound
 
 // A hidden tab gets no frames, so a longer gap than this doesn't move the story any further.
@@ -33,26 +33,14 @@ pub var is_hurried = false
 // How long the mist and the water have been moving. They don't hurry.
 pub var clock = 0.0
 
-// The song whose ancestors are showing. The story waits while there is one.
-pub var touched: Ribbon? = none
-pub var stack_age: F32 = 0
-var stack_page = 0
-
-// The tune that the visitor is making. The story waits for this too.
-pub var draft: List<Beat>? = none
-pub live is_composing = @draft is not none
-
 pub live horizon = max(least_horizon(@tale.whistled), @tale.days - 1)
-
 pub live ribbons = ribbon.ribbons_for(@tale.chronicle, @today)
 
 pub live ribbons_in_air = @ribbons.filter(sung => {
   sung.start <= @seconds and ribbon.strength(@today.hour(@seconds)) > 0
 })
 
-pub live ancestors = @touched.map(sung => Stack(@tale.chronicle, sung, @stack_page))
-
-fn wants_less_motion() -> Bool { Window.matches_media("(prefers-reduced-motion: reduce)") }
+pub fn wants_less_motion() -> Bool { Window.matches_media("(prefers-reduced-motion: reduce)") }
 
 fn least_horizon(whistled: Whistle?) -> Int {
   original = whistled else return first_horizon
@@ -60,7 +48,7 @@ fn least_horizon(whistled: Whistle?) -> Int {
 }
 
 task pass_time {
-  run while @is_playing and @touched is none and not @is_composing
+  run while @is_playing and panel.showing is :narration
 
   var last_frame = await Window.next_frame()
   loop {
@@ -94,79 +82,21 @@ pub fn skip_to(new_day: Int) {
   @seconds = @today.noon
 }
 
+// Tells the story afresh with another whistle, or with none, and stays on the same day. That day is
+// a different length now, so it lands at noon, or plays on from the new whistle.
+pub fn start_over(whistled: Whistle?) {
+  @tale = @tale.restarted_with(whistled)
+  address.write_story(@tale)
+  skip_to(@day)
+
+  // The whistle is the day's last sound.
+  if whistled is not none and @is_playing { @seconds = @today.cues[@today.cues.size - 1].start }
+}
+
 pub fn toggle_playing() { @is_playing = not @is_playing }
 
 // Asking to hurry while it's paused sets it going.
 pub fn toggle_hurry() {
   @is_hurried = not @is_hurried
   if @is_hurried { @is_playing = true }
-}
-
-pub action open(sung: Ribbon) {
-  restart if running
-
-  @touched = sung
-  @stack_page = 0
-  @stack_age = if wants_less_motion() { stack.opening_seconds } else { 0 }
-  began = await Window.next_frame()
-  while @stack_age < stack.opening_seconds {
-    now = await Window.next_frame()
-    @stack_age = F32((now - began) / 1000.0)
-  }
-}
-
-pub fn turn_page(step: Int) {
-  sound.hush()
-  @stack_page += step
-}
-
-pub fn close() {
-  sung = @touched else return
-  sound.hush()
-  Window.focus("song-{sung.id}")
-  @touched = none
-}
-
-pub fn open_draft() {
-  @draft = if @tale.whistled is some(current) {
-    current.tune
-  } else {
-    List.filled(whistle.beats_in_tune, Beat.rest)
-  }
-}
-
-pub fn step_beat(index: Int) {
-  if edit @draft is some(beats) { beats[index] = beats[index].next() }
-}
-
-pub fn hear_draft() {
-  beats = @draft else return
-  sound.play_alone(beats.map(beat => beat.tone))
-}
-
-// It does nothing if the tune is too short, or the day too late.
-pub fn whistle_draft() {
-  beats = @draft else return
-  (some(in_time), some(tune)) = (Day.of(@day), Tune.of(beats)) else return
-  start_over(Whistle { day: in_time, tune })
-
-  // The whistle is the day's last sound.
-  if @is_playing { @seconds = @today.cues[@today.cues.size - 1].start }
-}
-
-pub fn take_back() { start_over(none) }
-
-// The day is a different length now, so this goes to its noon.
-fn start_over(whistled: Whistle?) {
-  @tale = @tale.restarted_with(whistled)
-  skip_to(@day)
-  close_draft()
-  address.write_story(@tale)
-}
-
-pub fn close_draft() {
-  if not @is_composing { return }
-  sound.hush()
-  Window.focus("whistle")
-  @draft = none
 }
