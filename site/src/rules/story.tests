@@ -1,4 +1,5 @@
-import ./stories { told_through, whistle_on }
+import ./chronicle { Telling }
+import ./stories { any_whistle, is_by_newcomer, told_through, whistle_for, whistle_on }
 
 const year_thirty = 33
 
@@ -33,34 +34,6 @@ test "a bird who comes in summer listens for a day, and then copies that morning
       lesson = chronicle.tellings[retelling.parent]
       expect lesson.day == telling.day and lesson.retelling?.bird == 0
     }
-  }
-}
-
-// Its singer was nowhere in the gully the day before.
-fn is_by_newcomer(telling: Telling) -> Bool {
-  telling.retelling is some(told) and not birds.is_in_gully(told.bird, telling.day - 1)
-}
-
-test "a bird who comes in winter tries the mound's last truck exactly, and nobody copies that" (
-  seed: u32,
-  tune: u32?,
-) {
-  tellings =
-    told_through(60, seed: seed, whistled: tune.map(number => whistle_for(number))).tellings
-  tries = tellings.filter(is_by_newcomer)
-  expect tries.map(told => (told.day, told.retelling?.bird else -1))
-    == [(10, 2), (22, 4), (34, 6), (46, 8), (58, 10)]
-  for told in tries {
-    Retelling { bird, parent, loan } = told.retelling else panic("nobody sang it")
-    last_on_mound = tellings.find_last_where(sung => {
-      sung.day == told.day and sung.song.sound == :truck and sung.retelling?.bird == bird - 1
-    })
-
-    expect last_on_mound == parent and told.song == tellings[parent].song and loan is none
-  }
-
-  for told in tellings.filter_map(telling => telling.retelling) {
-    expect not is_by_newcomer(tellings[told.parent])
   }
 }
 
@@ -139,20 +112,6 @@ test "a seed and a whistle tell every song that they told before a young bird ha
   expect prints == [1_228_478_582, 823_773_345, 3_073_784_630, 2_396_919_031]
 }
 
-// A tune of so many notes, which fall on any beats.
-fn any_whistle(edit rng: Rng, day: Int, notes: Int) -> Whistle {
-  var digits = List.filled_by(12, beat => if beat < notes { "{rng.between(1, 3)}" } else { "0" })
-  rng.shuffle(edit digits)
-  whistle_on(day, tune: digits.join(""))
-}
-
-// The seasons and the birds come round every twelve days, so these days are of every kind.
-fn whistle_for(seed: Int) -> Whistle {
-  var rng = random.new(seed)
-  (day, notes) = (rng.between(0, 20), rng.between(3, 12))
-  any_whistle(edit rng, day, notes)
-}
-
 test "a whistle changes no other song, swap or rain" (seed: u32, tune: u32) {
   expect without_whistle(told_through(60, seed: seed, whistled: whistle_for(tune)))
     == without_whistle(told_through(60, seed: seed))
@@ -206,63 +165,4 @@ test "the whistle ends its day, and then each bird sings it once a day, after hi
 
     expect order == expected_order(whistle_day, day)
   }
-}
-
-test "the first copy is exact, and a young bird copies that morning's version" (seed: u32) {
-  whistled = whistle_for(seed)
-  tellings = told_through(60, seed: seed, whistled: whistled).tellings
-  whistles = tellings.filter(told => told.song.sound == :whistle)
-  expect whistles[1].song.tiles == whistled.tune.map(beat => beat.tone)
-  for told in whistles[1..] {
-    Retelling { bird, parent, .. } = told.retelling else panic("the visitor whistled again")
-    lesson = tellings[parent]
-    if bird == birds.elder(told.day) {
-      expect lesson.day == told.day - 1 and (lesson.retelling?.bird else bird) == bird
-    } else {
-      expect lesson.day == told.day and lesson.retelling?.bird == bird - 1
-    }
-  }
-}
-
-fn expect_gradual_wear(seed: Int, whistled: Whistle) {
-  notes = whistled.tune.count(beat => beat != :rest)
-  tellings = told_through(whistled.day + 60, seed: seed, whistled: whistled).tellings
-  for told in tellings.filter(told => told.song.sound == :whistle) {
-    Retelling { bird, parent, loan } = told.retelling else continue
-    (violet, before) = (told.song.count_from(:whistle), tellings[parent].song.count_from(:whistle))
-    expect told.song.tiles.map(tone => tone == :rest) == whistled.tune.map(beat => beat == :rest)
-    expect violet + told.song.count_from(:creek) + told.song.count_from(:rain) == notes
-    expect violet == (if loan is none { before } else { max(before - 1, 1) })
-    if bird != birds.elder(told.day) { continue }
-
-    years = calendar.year(told.day) - calendar.year(whistled.day)
-    if years <= 5 { expect violet * 2 > notes }
-    if years <= 12 { expect violet > 1 }
-    if years >= 20 { expect violet < notes }
-    if years >= 30 { expect violet == 1 }
-  }
-}
-
-test "violet goes first: over half is left five years on, and one tile thirty years on" {
-  set_time_limit(120s)
-  (day, notes) = (each(0..21), each(3..13))
-  for seed in 0..10 {
-    var rng = random.new(seed)
-    expect_gradual_wear(seed * 1000 + day * 20 + notes, any_whistle(edit rng, day, notes))
-  }
-}
-
-test "a whistle on the last day that takes one wears away like any other" (seed: u8) {
-  set_time_limit(120s)
-  var rng = random.new(seed)
-  expect_gradual_wear(seed, any_whistle(edit rng, 999, 3 + seed % 10))
-}
-
-test "the whistle is swapped only now and then, and takes from both the creek and the rain" {
-  var rng = random.new(1)
-  tellings = told_through(100, seed: each(0..10), whistled: any_whistle(edit rng, 5, 12)).tellings
-  copies = tellings.filter(told => told.song.sound == :whistle).filter_map(told => told.retelling)
-  lenders = copies.filter_map(told => told.loan).map(loan => tellings[loan.from].song.sound)
-  expect 11 < lenders.size < copies.size / 2
-  expect lenders.has(:creek) and lenders.has(:rain)
 }
