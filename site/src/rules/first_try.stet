@@ -2,7 +2,7 @@
 import ./birds
 import ./calendar
 import ./chronicle { Chronicle, Retelling, Telling, ends_by }
-import ./lesson { has_lesson, latest_lesson }
+import ./lesson { has_just_sung, has_lesson, latest_lesson }
 
 // It draws no random numbers, so that it leaves every other song as it was.
 pub fn have_first_try(edit chronicle: Chronicle, day: Int, bird: Int) {
@@ -10,11 +10,7 @@ pub fn have_first_try(edit chronicle: Chronicle, day: Int, bird: Int) {
   proved require has_lesson(chronicle.tellings, bird, :truck, day)
   proved require keeps_try_rules(chronicle.tellings, day)
   claim succeeds and keeps_try_rules(chronicle.tellings, day + 1)
-  claim chronicle.tellings.last() is some(sung)
-    and chronicle.tellings == old chronicle.tellings + [sung]
-    and sung.day == day
-    and sung.song.sound == :truck
-    and sung.retelling?.bird == bird
+  claim has_just_sung(old chronicle.tellings, chronicle.tellings, bird, :truck, day)
 
   chronicle.retell(day, Retelling { bird, parent: latest_lesson(chronicle, bird, :truck) })
 }

@@ -65,3 +65,18 @@ pub spec fn has_lesson(tellings: [Telling], bird: Int, sound: Sound, since: Int)
     told.song.sound == sound and told.day >= since and (told.retelling?.bird else bird) <= bird
   }
 }
+
+// One song was added, and nothing else changed.
+pub spec fn has_just_sung(
+  before: [Telling],
+  after: [Telling],
+  bird: Int,
+  sound: Sound,
+  day: Int,
+) -> Bool {
+  after.last() is some(sung)
+    and after == before + [sung]
+    and sung.day == day
+    and sung.song.sound == sound
+    and sung.retelling?.bird == bird
+}

@@ -4,9 +4,13 @@ import ./birds
 import ./calendar { Season }
 import ./chronicle { Chronicle, Retelling, Telling, ends_by }
 import ./first_try { keeps_try_rules }
-import ./lesson { borrow, has_lesson, latest_lesson, was_kept_up, whim_chance }
+import ./lesson { borrow, has_just_sung, has_lesson, latest_lesson, was_kept_up, whim_chance }
 import ./song { Song, Sound }
 
+// There's room by the log for only so many ribbons, besides a whistle.
+const most_learned_a_day = 2
+
+// What the bird on the mound sings, in order.
 pub fn repertoire(season: Season) -> List<Sound> {
   claim every sound: Sound {
     result.has(sound) == (sound.is_machine and not is_rested(sound, season))
@@ -20,16 +24,18 @@ pub fn repertoire(season: Season) -> List<Sound> {
   }
 }
 
+// A young bird tries the start of what he hears, and always sings less than his elder. So in summer
+// he has only the jackhammer.
+pub fn learners_share(heard: [Sound]) -> [Sound] {
+  heard[..min(most_learned_a_day, heard.size - 1)]
+}
+
 pub fn rehearse(edit chronicle: Chronicle, day: Int, bird: Int, sound: Sound, edit rng: Rng) {
   proved require ends_by(chronicle.tellings, day) and birds.is_in_gully(bird, day)
   proved require has_lesson(chronicle.tellings, bird, sound, birds.arrival_day(bird) + 1)
   proved require keeps_try_rules(chronicle.tellings, day)
   claim succeeds and keeps_try_rules(chronicle.tellings, day)
-  claim chronicle.tellings.last() is some(sung)
-    and chronicle.tellings == old chronicle.tellings + [sung]
-    and sung.day == day
-    and sung.song.sound == sound
-    and sung.retelling?.bird == bird
+  claim has_just_sung(old chronicle.tellings, chronicle.tellings, bird, sound, day)
 
   parent = latest_lesson(chronicle, bird, sound)
   heard = chronicle.tellings[parent].song
@@ -53,9 +59,8 @@ fn faithful_run(chronicle: Chronicle, id: Int) -> Int {
 }
 
 // No machine's song goes unsung for two days running, so the next bird is there in time to hear it.
-pub spec fn is_ready_for(tellings: [Telling], day: Int) -> Bool {
-  // The creek sounds daily, so there are never enough days to overflow a bird's dates.
-  0 <= day <= tellings.size and ends_by(tellings, day) and every sound: Sound {
+pub spec fn are_machines_alive(tellings: [Telling], day: Int) -> Bool {
+  every sound: Sound {
     if day > 0 and sound.is_machine { was_kept_up(tellings, sound, last_due(sound, day - 1)) }
   }
 }

@@ -1,13 +1,14 @@
-// Decides what happens on each day: whether it rains, who sings what, and which tiles they swap. It
-// only proposes, and the chronicle refuses anything that would break a rule. That would stop the
-// page, so the claims here show that it never happens.
+// Decides what happens on each day: whether it rains, and who sings what, in which order. How each
+// kind of song is sung is in roadworks.stet, whistling.stet and first_try.stet. They only propose,
+// and the chronicle refuses anything that would break a rule. That would stop the page, so the
+// claims here show that it never happens.
 import random { Rng }
 import ./birds
 import ./calendar
-import ./chronicle { Chronicle, ends_by }
+import ./chronicle { Chronicle, Telling, ends_by }
 import ./first_try { has_due_try, have_first_try, keeps_try_rules }
 import ./lesson { was_kept_up }
-import ./roadworks { is_ready_for, rehearse, repertoire }
+import ./roadworks { are_machines_alive, learners_share, rehearse, repertoire }
 import ./song { Sound }
 import ./whistle { Whistle }
 import ./whistling { is_after, is_whistle_alive, rehearse_whistle, whistles_come_from }
@@ -21,10 +22,7 @@ pub type Story {
   pub readonly days: Int,
   pub readonly chronicle: Chronicle,
 }
-  claim is_ready_for(@chronicle.tellings, @days)
-  claim whistles_come_from(@chronicle.tellings, @whistled, @days)
-  claim is_whistle_alive(@chronicle.tellings, @whistled, @days)
-  claim keeps_try_rules(@chronicle.tellings, @days)
+  claim is_ready_for(@chronicle.tellings, @whistled, @days)
   claim every day in 0..@days { has_due_try(@chronicle.tellings, day) }
 
 pub fn Story.new(seed: Int, whistled: Whistle? = none) -> Story {
@@ -69,14 +67,9 @@ fn tell_day(
   edit rng: Rng,
   edit whistle_rng: Rng,
 ) {
-  proved require is_ready_for(chronicle.tellings, day)
-  proved require whistles_come_from(chronicle.tellings, whistled, day)
-  proved require is_whistle_alive(chronicle.tellings, whistled, day)
-  proved require keeps_try_rules(chronicle.tellings, day)
-  claim succeeds and is_ready_for(chronicle.tellings, day + 1)
-  claim whistles_come_from(chronicle.tellings, whistled, day + 1)
-  claim is_whistle_alive(chronicle.tellings, whistled, day + 1)
-  claim keeps_try_rules(chronicle.tellings, day + 1) and has_due_try(chronicle.tellings, day)
+  proved require is_ready_for(chronicle.tellings, whistled, day)
+  claim succeeds and is_ready_for(chronicle.tellings, whistled, day + 1)
+  claim has_due_try(chronicle.tellings, day)
   claim (old chronicle.tellings).is_prefix_of(chronicle.tellings)
 
   chronicle.ring_out(day, :creek)
@@ -103,14 +96,9 @@ fn tell_dawn(
   edit rng: Rng,
   edit whistle_rng: Rng,
 ) {
-  proved require 0 < day < chronicle.tellings.size and is_ready_for(chronicle.tellings, day)
-  proved require whistles_come_from(chronicle.tellings, whistled, day)
-  proved require is_whistle_alive(chronicle.tellings, whistled, day)
-  proved require keeps_try_rules(chronicle.tellings, day)
-  claim succeeds and ends_by(chronicle.tellings, day) and is_ready_for(chronicle.tellings, day + 1)
-  claim keeps_try_rules(chronicle.tellings, day + 1) and has_due_try(chronicle.tellings, day)
-  claim whistles_come_from(chronicle.tellings, whistled, day)
-  claim if is_after(whistled, day) { was_kept_up(chronicle.tellings, :whistle, day) }
+  proved require 0 < day < chronicle.tellings.size
+  proved require is_ready_for(chronicle.tellings, whistled, day)
+  claim succeeds and is_dawn_over(chronicle.tellings, whistled, day)
   claim (old chronicle.tellings).is_prefix_of(chronicle.tellings)
 
   sounds = repertoire(calendar.season(day))
@@ -129,10 +117,29 @@ fn tell_dawn(
     return
   }
 
-  // From his second day on, he tries the start of what he hears.
-  for sound in sounds[..min(2, sounds.size - 1)] {
-    rehearse(edit chronicle, day, youngster, sound, edit rng)
-  }
+  for sound in learners_share(sounds) { rehearse(edit chronicle, day, youngster, sound, edit rng) }
 
   rehearse_whistle(edit chronicle, day, youngster, whistled, edit whistle_rng)
+}
+
+// What each day needs from the days before it, and leaves for the next.
+spec fn is_ready_for(tellings: [Telling], whistled: Whistle?, day: Int) -> Bool {
+  // The creek sounds daily, so there are never enough days to overflow a bird's dates.
+  0 <= day <= tellings.size
+    and ends_by(tellings, day)
+    and are_machines_alive(tellings, day)
+    and whistles_come_from(tellings, whistled, day)
+    and is_whistle_alive(tellings, whistled, day)
+    and keeps_try_rules(tellings, day)
+}
+
+// The birds have done their part for the next day, and a visitor who's due has yet to whistle.
+spec fn is_dawn_over(tellings: [Telling], whistled: Whistle?, day: Int) -> Bool {
+  0 <= day < tellings.size
+    and ends_by(tellings, day)
+    and are_machines_alive(tellings, day + 1)
+    and whistles_come_from(tellings, whistled, day)
+    and (if is_after(whistled, day) { was_kept_up(tellings, :whistle, day) })
+    and keeps_try_rules(tellings, day + 1)
+    and has_due_try(tellings, day)
 }

@@ -4,7 +4,7 @@ import ./birds
 import ./calendar
 import ./chronicle { Chronicle, Retelling, Telling, ends_by }
 import ./first_try { keeps_try_rules }
-import ./lesson { borrow, has_lesson, latest_lesson, was_kept_up, whim_chance }
+import ./lesson { borrow, has_just_sung, has_lesson, latest_lesson, was_kept_up, whim_chance }
 import ./story { Story }
 import ./whistle { Whistle }
 
@@ -29,11 +29,7 @@ pub fn rehearse_whistle(
   claim succeeds and whistles_come_from(chronicle.tellings, whistled, day)
   claim keeps_try_rules(chronicle.tellings, day)
   claim if is_after(whistled, day) {
-    chronicle.tellings.last() is some(sung)
-      and chronicle.tellings == old chronicle.tellings + [sung]
-      and sung.day == day
-      and sung.song.sound == :whistle
-      and sung.retelling?.bird == bird
+    has_just_sung(old chronicle.tellings, chronicle.tellings, bird, :whistle, day)
   } else {
     identical(chronicle, old chronicle)
   }
