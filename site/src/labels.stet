@@ -3,6 +3,17 @@ import ./rules/birds
 import ./rules/calendar
 import ./rules/chronicle { Chronicle, Telling }
 import ./rules/lineage { Version }
+import ./rules/song { Song }
+
+// Who began a song that the birds hand down.
+table Origin | maker: Str    | noun: Str | first_lesson: Str {
+  crew       | "The crew"    | "machine" | "heard on the road"
+  visitor    | "The visitor" | "whistle" | "heard from the visitor"
+}
+
+fn origin_of(song: Song) -> Origin {
+  if song.sound == :whistle { :visitor } else { :crew }
+}
 
 pub fn title(telling: Telling) -> Text {
   sound = telling.song.sound.title
@@ -17,8 +28,8 @@ pub fn summary(chronicle: Chronicle, id: Int) -> Text {
   times = (versions.sum(version => version.times) - 1).with_noun("retelling", "retellings")
   singers = Set.of(retellings.map(told => told.bird)).size.with_noun("bird", "birds")
   swaps = retellings.count(told => told.loan is not none).with_noun("swap", "swaps")
-  origin = if chronicle.tellings[id].song.sound == :whistle { "whistle" } else { "machine" }
-  "{times}, {singers} and {swaps} away from the {origin}."
+  origin = origin_of(chronicle.tellings[id].song)
+  "{times}, {singers} and {swaps} away from the {origin.noun}."
 }
 
 pub fn who_and_when(chronicle: Chronicle, version: Version) -> Text {
@@ -26,8 +37,8 @@ pub fn who_and_when(chronicle: Chronicle, version: Version) -> Text {
   (from, to) = (calendar.year(telling.day), calendar.year(chronicle.tellings[version.last].day))
   years = if from == to { "year {from}" } else { "years {from}–{to}" }
   if telling.retelling is some(retelling) { return "{birds.name(retelling.bird)}, {years}" }
-  if telling.song.sound == :whistle { return "The visitor, {years}" }
-  if telling.song.sound.is_machine { "The crew, {years}" } else { "The gully, {years}" }
+  if telling.song.sound.is_water { return "The gully, {years}" }
+  "{origin_of(telling.song).maker}, {years}"
 }
 
 pub fn what_changed(chronicle: Chronicle, version: Version) -> Text {
@@ -44,5 +55,5 @@ pub fn what_changed(chronicle: Chronicle, version: Version) -> Text {
   }
 
   if teacher is some(bird) { return "learned from {birds.name(bird)}" }
-  if telling.song.sound == :whistle { "heard from the visitor" } else { "heard on the road" }
+  origin_of(telling.song).first_lesson
 }

@@ -35,56 +35,67 @@ fn has_begun_singing(chronicle: Chronicle, timetable: Timetable, seconds: F32, b
   })
 }
 
+// A day has one subject. The whistle takes the place of any other, and moss fills the days on which
+// there's nothing else to tell. The crew's days and the birds' never overlap.
 pub fn caption(chronicle: Chronicle, timetable: Timetable, seconds: F32) -> Text {
+  about_whistle(chronicle, timetable.day)
+    else about_crew(timetable, seconds)
+    else about_birds(chronicle, timetable, seconds)
+    else about_moss(chronicle, timetable, seconds)
+}
+
+fn elders_name(day: Int) -> Text { birds.name(birds.elder(day)) }
+
+// How the sentence begins, on a day when the mound changes hands.
+fn handover(day: Int) -> Text? {
+  if birds.elder(day - 1) == birds.elder(day) { return none }
+  "{elders_name(day - 1)} is gone. {elders_name(day)} takes the mound"
+}
+
+fn about_whistle(chronicle: Chronicle, day: Int) -> Text? {
+  days_since = try [0, 1].first_where(ago => chronicle.rang_out(day - ago, :whistle) is not none)
+  match (days_since, handover(day)) {
+    (0, _) => "A visitor has come to whistle a tune. {elders_name(day)} listens."
+    (_, none) => "{elders_name(day)} remembers the visitor’s whistle, and sings it back."
+    (_, some(opening)) => "{opening}, and sings the visitor’s whistle."
+  }
+}
+
+// The crew's two days, and the one after.
+fn about_crew(timetable: Timetable, seconds: F32) -> Text? {
   day = timetable.day
-  elder = birds.name(birds.elder(day))
-  is_handover = birds.elder(day - 1) != birds.elder(day)
-  if chronicle.rang_out(day, :whistle) is not none {
-    return "A visitor has come to whistle a tune. {elder} listens."
-  }
-
-  if chronicle.rang_out(day - 1, :whistle) is not none {
-    if not is_handover {
-      return "{elder} remembers the visitor’s whistle, and sings it back."
-    }
-
-    return "{birds.name(birds.elder(day - 1))} is gone. {elder} takes the mound, and sings the visitor’s whistle."
-  }
-
+  if day > calendar.crew_days { return none }
+  elder = elders_name(day)
   if day == 0 {
-    return "A road crew has come to the gully. {elder} the lyrebird listens."
+    "A road crew has come to the gully. {elder} the lyrebird listens."
+  } else if day == calendar.crew_days {
+    "The road has gone quiet. {elder} has not."
+  } else if seconds <= timetable.noon {
+    "At dawn {elder} shakes his tail forward, and rehearses what he heard."
+  } else {
+    "The crew packs up and drives away. They forget a cone."
   }
+}
 
-  if calendar.is_crew_here(day) {
-    if seconds > timetable.noon {
-      return "The crew packs up and drives away. They forget a cone."
-    }
-
-    return "At dawn {elder} shakes his tail forward, and rehearses what he heard."
+// A young bird comes, learns, and then takes the mound, which leaves the log empty.
+fn about_birds(chronicle: Chronicle, timetable: Timetable, seconds: F32) -> Text? {
+  day = timetable.day
+  bird = birds.youngster(day) else return "{try handover(day)}, and has never heard a machine."
+  if day > birds.arrival_day(bird) {
+    "{birds.name(bird)} learns the roadworks as {elders_name(day)} tells them."
+  } else if has_begun_singing(chronicle, timetable, seconds, bird) {
+    "{birds.name(bird)}, the newcomer, tries the reversing truck."
+  } else {
+    "A young bird, {birds.name(bird)}, has come to listen."
   }
+}
 
-  if day == calendar.crew_days { return "The road has gone quiet. {elder} has not." }
-  if is_handover {
-    return "{birds.name(birds.elder(day - 1))} is gone. {elder} takes the mound, and has never heard a machine."
-  }
-
-  if birds.youngster(day) is some(bird) {
-    if day == birds.arrival_day(bird) {
-      if has_begun_singing(chronicle, timetable, seconds, bird) {
-        return "{birds.name(bird)}, the newcomer, tries the reversing truck."
-      }
-
-      return "A young bird, {birds.name(bird)}, has come to listen."
-    }
-
-    return "{birds.name(bird)} learns the roadworks as {elder} tells them."
-  }
-
+fn about_moss(chronicle: Chronicle, timetable: Timetable, seconds: F32) -> Text {
   if orange_squares(chronicle, timetable, seconds) == 1 {
-    return "The jackhammer is green and rippling now, with one orange square left in it."
+    "The jackhammer is green and rippling now, with one orange square left in it."
+  } else {
+    "Moss is taking the road. {elders_name(timetable.day)} keeps the machines running."
   }
-
-  "Moss is taking the road. {elder} keeps the machines running."
 }
 
 pub table address_notice(has_unread_seed: Bool, has_unread_whistle: Bool) -> Str? {
