@@ -1,6 +1,6 @@
 // Each of a day's sounds is a ribbon. Its tiles leave their source one by one, on the beat, and are
 // laid from left to right in a lane of its own, where they hang until night.
-import shading { Vec2, smoothstep, vec2 }
+import shading { Rgb, Vec2, smoothstep, vec2 }
 import ../mosaic/courses { curve }
 import ../mosaic/grid { Cell }
 import ../rules/birds
@@ -17,30 +17,41 @@ const borrowing: F32 = 0.8
 // `lane` is the cell of its first tile, and `start` is when it begins, in seconds.
 pub data Ribbon { key id: Int, telling: Telling, source: Vec2, lane: Cell, start: F32 }
 
-fn lane(column: Int, row: Int) -> Cell { Cell { column, row } }
-
-table home(sound: Sound) -> (Vec2, Cell) {
-  :jackhammer => (vec2(1158, 420), lane(59, 19))
-  :truck      => (vec2(1395, 400), lane(74, 15))
-  :chainsaw   => (vec2(1305, 400), lane(51, 14))
-  :creek      => (vec2(905, 890), lane(55, 52))
-  :rain       => (vec2(1010, 0), lane(62, 7))
-  :whistle    => (vec2(1010, 895), whistle_lane(:mound))
+// Where a song's tiles set out from. `perch` is its singer's, if a bird sings it.
+table source_for(perch: Perch?, sound: Sound) -> Vec2 {
+  some(seat) | _           => seat.beak()
+  none       | :jackhammer => vec2(1158, 420)
+  none       | :truck      => vec2(1395, 400)
+  none       | :chainsaw   => vec2(1305, 400)
+  none       | :creek      => vec2(905, 890)
+  none       | :rain       => vec2(1010, 0)
+  none       | :whistle    => vec2(1010, 895)
 }
 
-fn lanes(perch: Perch) -> List<Cell> {
-  match perch {
-    :mound => [lane(51, 34), lane(49, 24), lane(35, 19), lane(61, 19), lane(41, 13), lane(68, 14)]
-    :log => [lane(61, 39), lane(56, 44)]
-  }
+// Every lane on the wall. `turn` is how many songs the bird has already sung that day. The visitor
+// borrows the elder's lane, since no bird sings the whistle on its own day.
+table lane_for(perch: Perch?, sound: Sound, turn: Int) -> Cell {
+  none                 | :jackhammer | _ => Cell { column: 59, row: 19 }
+  none                 | :truck      | _ => Cell { column: 74, row: 15 }
+  none                 | :chainsaw   | _ => Cell { column: 51, row: 14 }
+  none                 | :creek      | _ => Cell { column: 55, row: 52 }
+  none                 | :rain       | _ => Cell { column: 62, row: 7 }
+  none or some(:mound) | :whistle    | _ => Cell { column: 54, row: 29 }
+  some(:mound)         | _           | 0 => Cell { column: 51, row: 34 }
+  some(:mound)         | _           | 1 => Cell { column: 49, row: 24 }
+  some(:mound)         | _           | 2 => Cell { column: 35, row: 19 }
+  some(:mound)         | _           | 3 => Cell { column: 61, row: 19 }
+  some(:mound)         | _           | 4 => Cell { column: 41, row: 13 }
+  some(:mound)         | _           | 5 => Cell { column: 68, row: 14 }
+  some(:log)           | :whistle    | _ => Cell { column: 69, row: 49 }
+  some(:log)           | _           | 0 => Cell { column: 61, row: 39 }
+  some(:log)           | _           | 1 => Cell { column: 56, row: 44 }
+  else                                   => panic("a bird has more songs than lanes")
 }
 
-// The visitor borrows the elder's, since no bird sings the whistle on its own day.
-fn whistle_lane(perch: Perch) -> Cell {
-  match perch {
-    :mound => lane(54, 29)
-    :log => lane(69, 49)
-  }
+fn perch_of(telling: Telling) -> Perch? {
+  bird = try telling.retelling?.bird
+  if bird == birds.elder(telling.day) { Perch.mound } else { Perch.log }
 }
 
 pub fn ribbons_for(chronicle: Chronicle, timetable: Timetable) -> List<Ribbon> {
@@ -51,18 +62,10 @@ pub fn ribbons_for(chronicle: Chronicle, timetable: Timetable) -> List<Ribbon> {
   var ribbons = List<Ribbon>()
   for cue in timetable.cues {
     telling = chronicle.tellings[cue.id]
-    (source, first_cell) = if telling.retelling?.bird is some(bird) {
-      perch: Perch = if bird == birds.elder(telling.day) { :mound } else { :log }
-      sung = ribbons.count(earlier => earlier.telling.retelling?.bird == bird)
-      (
-        perch.beak(),
-        if telling.song.sound == :whistle { whistle_lane(perch) } else { lanes(perch)[sung] },
-      )
-    } else {
-      home(telling.song.sound)
-    }
-
-    ribbons.push(Ribbon { id: cue.id, telling, source, lane: first_cell, start: cue.start })
+    (perch, sound) = (perch_of(telling), telling.song.sound)
+    turn = ribbons.count(earlier => earlier.telling.retelling?.bird == telling.retelling?.bird)
+    (source, lane) = (source_for(perch, sound), lane_for(perch, sound, turn))
+    ribbons.push(Ribbon { id: cue.id, telling, source, lane, start: cue.start })
   }
 
   ribbons
@@ -82,18 +85,31 @@ fn Ribbon.flown(self, beat: Int, seconds: F32) -> F32 {
   (seconds - @sounds_at(beat)) / @flight_seconds()
 }
 
-// The tiles that have landed, between dark hems. A newly swapped tile lights up its hem.
+// A lane of tiles, with a dark hem above and below, and a dark tile at each end. `shown` is how
+// strongly the tiles show, and `edging` how strongly the hems and the ends do.
+data Band { lane: Cell, shown: F32, edging: F32 }
+
+// `glow` is how much of the tile's color its hem takes on.
+fn Band.lay_tile(self, edit air: Air, beat: Int, color: Rgb, glow: F32) {
+  cell = @lane.moved(beat, 0)
+  air.hem(cell, ink.mix(color, glow), @edging)
+  air.tint(cell, color, @shown)
+}
+
+fn Band.lay_ends(self, edit air: Air, beats: Int) {
+  for end in [-1, beats] { air.tint(@lane.moved(end, 0), ink, @edging) }
+}
+
+// The tiles that have landed. A newly swapped tile lights up its hem.
 pub fn Ribbon.lay(self, edit air: Air, seconds: F32, clock: F32, shown: F32) {
-  tiles = @telling.song.tiles
-  for beat, tone in tiles {
+  band = Band { lane: @lane, shown, edging: shown * 0.8 }
+  for beat, tone in @telling.song.tiles {
     if @flown(beat, seconds) < 1 { return }
-    (cell, color) = (@lane.moved(beat, 0), tone_color(tone, beat, clock))
     is_new = @telling.retelling?.loan?.beat == beat
-    air.hem(cell, ink.mix(color, if is_new { 0.5 } else { 0.1 }), shown * 0.8)
-    air.tint(cell, color, shown)
+    band.lay_tile(edit air, beat, tone_color(tone, beat, clock), if is_new { 0.5 } else { 0.1 })
   }
 
-  for end in [-1, tiles.size] { air.tint(@lane.moved(end, 0), ink, shown * 0.8) }
+  band.lay_ends(edit air, @telling.song.tiles.size)
 }
 
 // The tune that's being made lies where it will once it's whistled, and all else is dimmed.
@@ -102,13 +118,9 @@ pub fn lay_draft(edit air: Air, beats: [Beat]) {
     for row in 0..grid.rows { air.tint(Cell { column, row }, ink, 0.5) }
   }
 
-  (_, first) = home(:whistle)
-  for i, beat in beats {
-    air.hem(first.moved(i, 0), ink, 1)
-    air.tint(first.moved(i, 0), tone_color(beat.tone, i, 0), 1)
-  }
-
-  for end in [-1, beats.size] { air.tint(first.moved(end, 0), ink, 1) }
+  band = Band { lane: lane_for(none, :whistle, 0), shown: 1, edging: 1 }
+  for i, beat in beats { band.lay_tile(edit air, i, tone_color(beat.tone, i, 0), 0) }
+  band.lay_ends(edit air, beats.size)
 }
 
 // A tile in flight. `from` is the id of the ribbon that it belongs to.
