@@ -1,3 +1,15 @@
+/* There are five layouts. They go by the window's size in rem, which is 16 pixels for most people.
+
+   Layout    Window                            The wall    The words
+   Desktop   from 80 wide and 50 high          is whole    are beside the controls
+   Laptop    any other that's over 60 by 30    is whole    are above the controls
+   Tablet    up to 60 wide, and over 30 high   may slide   are above the controls
+   Phone     up to 44 wide, unless sideways    slides      are above two rows of controls
+   Sideways  from 38 wide, and up to 30 high   may slide   are beside the wall, with the controls
+
+   The plain rules are the laptop's, and every query on the window's size is near the end of this
+   file. `--words` is the height that's kept for the caption and the line beneath it, or for the
+   beats. Each layout makes it enough for its longest words, which test/layout.py checks. */
 @import "stet/look";
 
 @palette { color: #ff8a2a; gray: warm }
@@ -17,8 +29,9 @@ html, body { background: var(--night); }
 /* The wall is twice as wide as it's high, and as large as the window has room for. Its place and
    size depend on the window alone, and not on the words or on whether there's a scrollbar. */
 main {
-  --words: 4.5rem;
-  --footer: var(--words);
+  --words: 3.2rem; /* The beats and one line, which is a little more than two lines. */
+  --control-rows: 1;
+  --footer: calc(var(--words) + var(--control-rows) * (0.6rem + var(--control-height)));
   --width: min(100vw - 2rem, max(2 * (100dvh - 5.5rem - var(--footer)), 50rem));
   display: grid;
   grid-template-columns: minmax(0, 1fr);
@@ -52,7 +65,7 @@ header, footer {
 
 /* It has room for the longest words. Any that outgrew it would push the controls down the page,
    and still wouldn't move the wall. */
-footer { align-items: start; align-content: start; height: var(--footer); }
+footer { flex-wrap: wrap; align-items: start; align-content: start; height: var(--footer); }
 
 .frame { border-radius: 6px; overflow: auto hidden; box-shadow: 0 0 0 1px var(--edge); }
 .slide-hint { display: none; margin-block: -0.4rem; color: var(--lichen); font-size: 0.7rem; text-align: center; }
@@ -68,11 +81,10 @@ canvas { display: block; width: 100%; height: 100%; }
 /* It's as large as a fingertip. */
 .shield { position: fixed; width: 48px; height: 48px; translate: -50% -50%; }
 
-.words { display: grid; align-content: start; flex: 1; min-height: var(--words); }
+.words { display: grid; align-content: start; flex: 1 1 100%; min-height: var(--words); }
 .caption { font: italic clamp(0.95rem, 1.3vw, 1.2rem)/1.35 var(--serif); }
 
-.controls, .years { display: flex; align-items: center; gap: 0.5rem; }
-.controls { min-height: 3rem; }
+.controls, .years { display: flex; flex: 1; align-items: center; gap: 0.5rem; }
 .controls button { border: 1px solid var(--edge); background: none; color: inherit; }
 .controls button:hover { border-color: var(--lichen); }
 .controls button[aria-pressed="true"] { border-color: var(--orange); color: var(--orange); }
@@ -102,10 +114,11 @@ canvas { display: block; width: 100%; height: 100%; }
 
 .beat:is(.middle, .high) { color: var(--night); }
 
-/* The slider is a row of tiles that turns from orange to green. */
+/* The slider is a row of tiles that turns from orange to green. It stretches to fill its row. */
 .years input {
   appearance: none;
-  width: clamp(7rem, 17vw, 20rem);
+  flex: 1;
+  width: 4rem;
   height: 2rem;
   cursor: pointer;
   background:
@@ -137,71 +150,81 @@ canvas { display: block; width: 100%; height: 100%; }
   background: var(--cream);
 }
 
-/* Only a large window has room for the words beside the controls. */
-@media (width < 80rem), (height < 50rem) {
-  main {
-    --words: 3.2rem;
-    --control-rows: 1;
-    --footer: calc(var(--words) + var(--control-rows) * (0.6rem + var(--control-height)));
-  }
+/* The other layouts. Each block changes the laptop's rules above, and undoes no other block. */
 
-  footer { flex-wrap: wrap; }
-  .words { flex-basis: 100%; }
-  .controls, .years { flex: 1; min-height: 0; }
-  .years input { flex: 1; width: 4rem; }
+/* Desktop. The words have room for a caption on two lines, and one line beneath it. */
+@media (width >= 80rem) and (height >= 50rem) {
+  main { --words: 4.5rem; --footer: var(--words); }
+  footer { flex-wrap: nowrap; }
+  .words { flex-basis: 0%; }
+  .controls, .years, .years input { flex: initial; }
+  .controls { min-height: 3rem; }
+  .years input { width: clamp(7rem, 17vw, 20rem); }
 }
 
-/* On a small screen the wall stays large enough to touch, and slides sideways. From 360 pixels
+/* Tablet, phone and sideways. The wall stays large enough to touch, and slides. From 360 pixels
    wide, at least half of it is in the frame, which is room for a day's songs and singers, or for a
    stack. There's no margin for a scrollbar to come and go in, so it's always there. */
-@media (max-width: 60rem), (max-height: 30rem) {
+@media (width <= 60rem), (height <= 30rem) {
   html { overflow-y: scroll; }
   main { width: 100%; margin: 0; }
   .wall { min-width: clamp(672px, min(198%, 200svh), 58rem); }
+
+  /* The frame meets the window's edge. */
+  @media (width <= 60rem) {
+    .frame { border-radius: 0; }
+  }
 }
 
-@media (max-width: 60rem) {
-  header, footer { flex-wrap: wrap; padding-inline: 0.8rem; }
-  .frame { border-radius: 0; }
+/* Tablet and phone. */
+@media (width <= 60rem) and (height > 30rem), (width < 38rem) {
+  header { flex-wrap: wrap; }
+  header, footer { padding-inline: 0.8rem; }
 }
 
-@media (max-width: 44rem) {
+/* Phone. The words have room for four lines, or for the beats and two. */
+@media (width <= 44rem) and (height > 30rem), (width < 38rem) {
   main { --words: 5.2rem; --control-rows: 2; }
   .when { flex-basis: 100%; text-align: left; }
   h2 { font-size: 1.1rem; }
-  .slide-hint { display: block; }
   .controls { flex-wrap: wrap; }
   .controls button:not(.icon) { flex: 1 0 auto; padding-inline: 0.4rem; }
   .years { flex-basis: calc(100% - 4rem); }
   .beats { grid-template-columns: repeat(12, 1fr); }
-  .beat { --height: 2.6rem; }
+
+  /* "sung 3 times" would run out of the frame. */
+  .what small { display: none; }
+
+  /* Held upright, it has height to spare. */
+  @media (height > 30rem) {
+    .slide-hint { display: block; }
+    .beat { --height: 2.6rem; }
+  }
+
+  /* Otherwise the beats have to be straight beneath the wall. */
+  @media (height <= 30rem) {
+    header:has(~ footer .beats) { display: none; }
+  }
+
+  /* With large text it's fewer rem wide, so the words have room for five lines, or for seven. */
+  @media (width < 22rem) {
+    main { --words: 6.4rem; --control-rows: 3; }
+  }
+
+  @media (width < 18rem) {
+    main { --words: 8.8rem; }
+  }
 }
 
-/* With large text, a phone is only this wide. */
-@media (width < 22rem) {
-  main { --words: 6.4rem; --control-rows: 3; }
-}
-
-@media (width < 18rem) {
-  main { --words: 8.8rem; }
-}
-
-/* A short window has no room for anything above the wall. */
-@media (max-height: 30rem) {
+/* Sideways, and a phone that's as short. There's no room for anything above the wall. */
+@media (height <= 30rem) {
   main { align-content: start; padding-block: 0; }
   .frame { order: -1; }
-  .slide-hint { display: none; }
   .tune { min-height: 0; }
-  .beat { --height: 1.75rem; }
 }
 
-/* With no room beside the wall either, the beats have to be straight beneath it. */
-@media (max-height: 30rem) and (width < 38rem) {
-  header:has(~ footer .beats) { display: none; }
-}
-
-/* On a phone that's on its side, the words and the controls go beside the wall. */
-@media (max-height: 30rem) and (min-width: 38rem) {
+/* Sideways. The words have room for six lines of smaller type. */
+@media (width >= 38rem) and (height <= 30rem) {
   main {
     --words: 6.3rem;
     grid-template: auto 1fr / minmax(0, max(672px, 200svh)) 15.5rem;
@@ -219,9 +242,13 @@ canvas { display: block; width: 100%; height: 100%; }
   .controls { flex-wrap: wrap; gap: 0.3rem; }
   .controls button:not(.icon) { flex: 1 0 auto; gap: 0.15rem; padding-inline: 0.2rem; font-size: 0.875rem; }
   .years { flex-basis: calc(100% - 4rem); }
-  .years input { flex: 1; width: 4rem; }
   .beats { grid-template-columns: repeat(6, 1fr); }
   .choices { display: grid; grid-template-columns: 1fr 1fr; }
+
+  /* The column takes 15.5rem, which leaves too narrow a frame for "sung 3 times". */
+  @media (width <= 50rem) {
+    .what small { display: none; }
+  }
 }
 
 /* High contrast drops our colors, so a note stands on a bar that's as tall as it's high, a rest has

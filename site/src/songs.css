@@ -35,7 +35,3 @@ li:last-child span { color: var(--orange); }
 }
 
 @keyframes appear { from { opacity: 0; } }
-
-@media (max-width: 44rem), (max-width: 50rem) and (max-height: 30rem) {
-  .what small { display: none; }
-}
