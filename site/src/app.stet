@@ -8,6 +8,7 @@ import ./controls { AboutSong, Controls, Narration }
 import ./double_press { Shield }
 import ./narrator
 import ./scene/framing
+import ./scene/stack
 import ./songs { Ancestors, Songs }
 import ./state/panel
 import ./state/player
@@ -20,7 +21,7 @@ const config = site.Config { base: "./" }
 // stack or the tune that's being made, or else on the day's songs and singers.
 live point_of_interest = match panel.showing {
   :narration => framing.middle_of(player.day, player.ribbons)
-  :stack(_) | :beats(_) => 0.505
+  :stack(_) | :beats(_) => stack.view_middle
 }
 
 // Opening the beats moves the view, and pressing one doesn't.

@@ -28,7 +28,7 @@
 .what small { font-size: inherit; color: inherit; opacity: 0.75; }
 li:last-child span { color: var(--orange); }
 .ancestors:has(.sounding) li:not(.sounding) span { opacity: 0.4; }
-.fold { left: 50.4%; translate: -50% -50%; padding: 0.6em 1em; color: var(--cream); font: inherit; }
+.fold { translate: -50% -50%; padding: 0.6em 1em; color: var(--cream); font: inherit; }
 
 @media (prefers-reduced-motion: no-preference) {
   .who, .what, .fold { animation: appear 0.8s 0.6s backwards; }

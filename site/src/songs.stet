@@ -97,6 +97,7 @@ view Ancestor(row: Row, beats: Int, is_sounding: Bool) {
 view Fold(row: Row, label: Str, step: Int) {
   <button
     class="fold link"
+    style.left="{stack.fold_middle * 100.0}%"
     style.top="{percent_down(Cell { ..row.cell, column: grid.columns / 2 })}%"
     on.click={ancestry.turn_page(step)}
   >

@@ -8,6 +8,14 @@ import ./ribbon { Ribbon }
 
 const middle_column = 60
 
+// A place in that column, as a share of the wall's width.
+fn within_middle_column(part: F64) -> F64 { (F64(middle_column) + part) / F64(grid.columns) }
+
+// A fold's words are centered on the first, and a narrow screen slides to the second. They differ
+// by about a pixel.
+pub const fold_middle = within_middle_column(0.48)
+pub const view_middle = within_middle_column(0.6)
+
 // A stack's rows lie between these two rows of the grid, with a gap beneath each.
 const top = 6
 const bottom = 56

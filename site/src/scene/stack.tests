@@ -5,6 +5,8 @@ import ../rules/stories { told_through, whistle_on }
 import ./fixtures { line_of, tone_shown_by }
 import ./gully { Gully }
 
+expect fold_middle * 100.0 == 50.4 and view_middle == 0.505
+
 test "every page has the song and the machine, and the pages show each ancestor once, in order" {
   count = each(2..100)
   versions = List.filled_by(count, i => Version { first: i, last: i })
