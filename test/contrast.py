@@ -8,10 +8,9 @@ import sys
 
 sys.dont_write_bytecode = True
 from support import chromium
-from support.visitor import open_paused, set_device
+from support.driver import DESKTOP, Device, open_paused, set_device
 
-SITE = chromium.serve_site()
-QUERY = "?seed=7&whistle=20-103200312010"
+ADDRESS = chromium.serve_site() + "?seed=7&whistle=20-103200312010"
 faults = []
 
 # Neither a beat's number nor the focus ring says what its note is.
@@ -20,9 +19,9 @@ BARE = ".beat { font-size: 0 !important } * { outline: none !important; transiti
 
 def shape_of(tab, name):
     """For each row of the control's pixels, which have any color but the page's."""
-    clip = {side: round(length) for side, length in tab.run("visitor.boxOf", name).items()}
+    clip = {side: round(length) for side, length in tab.run("contrast.placeOf", name).items()}
     shot = tab.call("Page.captureScreenshot", clip={**clip, "scale": 1})
-    return tab.run("visitor.inkOf", shot["data"])
+    return tab.run("contrast.inkOf", shot["data"])
 
 
 def are_alike(one, other):
@@ -44,14 +43,14 @@ def expect_track(where, tab):
 
 
 def check_tune():
-    with open_paused(SITE, QUERY, 1280, 800, "light") as tab:
-        tab.run("visitor.restyle", BARE)
-        expect_track("1280x800", tab)
-        tab.run("visitor.press", "Whistle")
+    with open_paused(ADDRESS, "contrast.js", forced_colors="light") as tab:
+        tab.run("driver.restyle", BARE)
+        expect_track(DESKTOP, tab)
+        tab.run("driver.press", "Whistle")
         names = ["Beat 1, low", "Beat 2, rest", "Beat 3, high", "Beat 4, middle"]
-        expect_unlike("1280x800", {name: shape_of(tab, name) for name in names})
+        expect_unlike(DESKTOP, {name: shape_of(tab, name) for name in names})
         if not are_alike(shape_of(tab, "Beat 1, low"), shape_of(tab, "Beat 8, low")):
-            faults.append("At 1280x800, two low notes look different")
+            faults.append(f"At {DESKTOP}, two low notes look different")
 
 
 def states_of(tab, names):
@@ -59,26 +58,32 @@ def states_of(tab, names):
     shapes = {}
     for presses, name in enumerate(names):
         shapes[f"{name} after {presses}"] = shape_of(tab, name)
-        tab.run("visitor.press", name)
+        tab.run("driver.press", name)
     return shapes
 
 
 def check_every_state():
-    devices = [(1280, 800), (1024, 600), (360, 740, 16, True), (844, 390, 16, True), (360, 1300, 24)]
+    devices = [
+        DESKTOP,
+        Device(1024, 600),
+        Device(360, 740, has_touch_screen=True),
+        Device(844, 390, has_touch_screen=True),
+        Device(360, 1300, font=24),
+    ]
     for theme in ["light", "dark"]:
-        with open_paused(SITE, QUERY, 1280, 800, theme) as tab:
-            tab.run("visitor.restyle", BARE)
+        with open_paused(ADDRESS, "contrast.js", forced_colors=theme) as tab:
+            tab.run("driver.restyle", BARE)
             for device in devices:
-                where = (*device, theme)
-                set_device(tab, *device)
+                where = f"{device} in the {theme} theme"
+                set_device(tab, device)
                 expect_track(where, tab)
                 for switch in ["Hurry", "Sound"]:
                     expect_unlike(where, states_of(tab, [switch, switch]))
-                tab.run("visitor.press", "Pause")
-                tab.run("visitor.press", "Whistle")
+                tab.run("driver.press", "Pause")
+                tab.run("driver.press", "Whistle")
                 notes = ["rest", "low", "middle", "high"]
                 expect_unlike(where, states_of(tab, [f"Beat 12, {note}" for note in notes]))
-                tab.run("visitor.press", "Cancel")
+                tab.run("driver.press", "Cancel")
 
 
 check_tune()

@@ -8,7 +8,7 @@ import sys
 
 sys.dont_write_bytecode = True
 from support import chromium
-from support.visitor import open_paused, set_device
+from support.driver import DESKTOP, Device, open_paused, set_device
 
 SITE = chromium.serve_site()
 AXES = [("x", "width"), ("y", "height")]
@@ -20,6 +20,10 @@ STORIES = {
     "?seed=7&whistle=997-103200312010": [0, 997, 998, 1000, 1003],
     "?seed=&whistle=": [0, 1],
 }
+
+
+def open_story(query, device=DESKTOP):
+    return open_paused(SITE + query, "layout.js", device)
 
 
 def is_inside(box, outer):
@@ -79,38 +83,41 @@ def expect_clear_words(where, looks):
 
 
 def check_laptops():
-    with open_paused(SITE, "?seed=7", 1366, 650) as tab:
-        for size in [(1366, 650), (1024, 600), (1280, 632), (1366, 625), (1536, 730)]:
-            tab.resize(*size)
-            looks = tab.run("visitor.tour", list(range(34)))
-            expect_still_wall(size, looks)
-            expect_whole_page(size, looks)
+    laptop = Device(1366, 650)
+    others = [Device(1024, 600), Device(1280, 632), Device(1366, 625), Device(1536, 730)]
+    with open_story("?seed=7", laptop) as tab:
+        for device in [laptop, *others]:
+            set_device(tab, device)
+            looks = tab.run("layout.tour", list(range(34)))
+            expect_still_wall(device, looks)
+            expect_whole_page(device, looks)
 
-    with open_paused(SITE, "?seed=7&whistle=7-103200312010", 1366, 650) as tab:
-        looks = tab.run("visitor.tour", [7, 8])
+    with open_story("?seed=7&whistle=7-103200312010", laptop) as tab:
+        looks = tab.run("layout.tour", [7, 8])
         assert looks[1]["words"][2:] == [
             "Wattle is gone. Myrtle takes the mound, and sings the visitor’s whistle.",
             "Myrtle swaps a tile of the jackhammer for one from the creek.",
         ]
-        expect_still_wall("1366x650 with a whistle", looks)
-        expect_whole_page("1366x650 with a whistle", looks)
+        expect_still_wall(f"{laptop} with a whistle", looks)
+        expect_whole_page(f"{laptop} with a whistle", looks)
 
 
 def check_tightest_windows():
     """Each layout has the least room at its edges, and a touch screen has larger buttons."""
     for query, days in STORIES.items():
-        with open_paused(SITE, query, 1280, 800) as tab:
-            for size in [(1024, 600), (3840, 600), (1280, 800), (3840, 800)]:
-                set_device(tab, *size, has_touch_screen=True)
-                looks = tab.run("visitor.tour", days) + tab.run("visitor.tour", days[-2:], True)
-                expect_whole_page(size, looks)
+        with open_story(query) as tab:
+            for width, height in [(1024, 600), (3840, 600), (1280, 800), (3840, 800)]:
+                device = Device(width, height, has_touch_screen=True)
+                set_device(tab, device)
+                looks = tab.run("layout.tour", days) + tab.run("layout.tour", days[-2:], True)
+                expect_whole_page(device, looks)
 
 
 def check_large_text():
-    with open_paused(SITE, "?seed=7", 360, 740) as tab:
-        for device in [(360, 740, 24), (390, 664, 24)]:
-            set_device(tab, *device)
-            looks = tab.run("visitor.tour", list(range(34)))
+    with open_story("?seed=7", Device(360, 740)) as tab:
+        for device in [Device(360, 740, font=24), Device(390, 664, font=24)]:
+            set_device(tab, device)
+            looks = tab.run("layout.tour", list(range(34)))
             expect_still_wall(device, looks)
             expect_clear_words(device, looks)
 
@@ -118,50 +125,56 @@ def check_large_text():
 def any_window(rng):
     width = rng.choice([360, rng.randint(361, 1023), 1024, rng.randint(1025, 2560)])
     height = rng.choice([rng.randint(280, 599), 600, rng.randint(601, 900), rng.randint(901, 1400)])
-    return width, height, rng.choice([16, 16, 24, rng.randint(17, 23)])
+    font = rng.choice([16, 16, 24, rng.randint(17, 23)])
+    return Device(width, height, font=font, has_touch_screen=rng.random() < 0.3)
 
 
 def any_phone(rng):
     """Large text has the least room here."""
     width = rng.choice([360, rng.randint(361, 600)])
-    return width, rng.randint(560, 950), rng.choice([24, rng.randint(16, 23)])
+    height = rng.randint(560, 950)
+    font = rng.choice([24, rng.randint(16, 23)])
+    return Device(width, height, font=font, has_touch_screen=rng.random() < 0.3)
 
 
 def check_any_device():
     rng = random.Random(1)
     for query, days in STORIES.items():
-        with open_paused(SITE, query, 1280, 800) as tab:
+        with open_story(query) as tab:
             for draw in [any_window] * 40 + [any_phone] * 12:
-                device = width, height, font, _ = *draw(rng), rng.random() < 0.3
-                set_device(tab, *device)
-                looks = tab.run("visitor.tour", days)
+                device = draw(rng)
+                set_device(tab, device)
+                looks = tab.run("layout.tour", days)
                 expect_still_page(device, looks)
-                looks += tab.run("visitor.tour", [rng.choice(days)], True)
+                looks += tab.run("layout.tour", [rng.choice(days)], True)
                 expect_still_page(device, looks[-2:])
                 expect_still_wall(device, looks)
                 expect_clear_words(device, looks)
-                if width >= 1024 and height >= 600 and font == 16:
+                if device.width >= 1024 and device.height >= 600 and device.font == 16:
                     expect_whole_page(device, looks)
 
 
 def check_words_that_outgrow_their_room():
     """Some fonts are much wider than any that this machine has."""
-    with open_paused(SITE, "?seed=7", 1280, 800) as tab:
-        tab.run("visitor.restyle", ".caption, .aside { letter-spacing: 0.6em }")
-        for size in [(360, 740), (360, 1000), (820, 1180), (844, 390), (1024, 600), (1280, 800)]:
-            tab.resize(*size)
-            looks = tab.run("visitor.tour", [2, 8], True)
-            expect_still_wall(f"{size} with wide words", looks)
-            expect_clear_words(f"{size} with wide words", looks)
+    with open_story("?seed=7") as tab:
+        tab.run("driver.restyle", ".caption, .aside { letter-spacing: 0.6em }")
+        sizes = [(360, 740), (360, 1000), (820, 1180), (844, 390), (1024, 600), (1280, 800)]
+        for width, height in sizes:
+            device = Device(width, height)
+            set_device(tab, device)
+            looks = tab.run("layout.tour", [2, 8], True)
+            expect_still_wall(f"{device} with wide words", looks)
+            expect_clear_words(f"{device} with wide words", looks)
 
 
 def check_every_width():
     """A line may wrap for one more digit, which shows only in a few widths."""
-    with open_paused(SITE, "?seed=7", 1280, 800) as tab:
+    with open_story("?seed=7") as tab:
         for font in [16, 24]:
             for width in range(300, 800, 6):
-                set_device(tab, width, 1000, font)
-                expect_still_wall((width, 1000, font), tab.run("visitor.tour", [0, 8]))
+                device = Device(width, 1000, font=font)
+                set_device(tab, device)
+                expect_still_wall(device, tab.run("layout.tour", [0, 8]))
 
 
 check_laptops()

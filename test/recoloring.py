@@ -6,27 +6,24 @@ It's a script because a page test reads only one pixel at a time, and only from 
 import base64
 import concurrent.futures
 import functools
-import pathlib
 import subprocess
 import sys
 
 sys.dont_write_bytecode = True
 from support import chromium
-
-PROBE = pathlib.Path("test/support/probe.js").read_text()
-BARE_CANVAS = pathlib.Path("test/support/bare_canvas.js").read_text()
+from support.driver import Device, open_tab
 
 EVERY_SCENE = [
     "the opening", "a moonlit night", "a misty dawn", "a wet winter", "year 30", "a stack",
     "a tune being made",
 ]
 
-# Width, height, how much motion the visitor asks for, and what to look at. Each layout has one.
+# A desktop, a tablet, a phone and a sideways one, with the motion that each asks for and its scenes.
 WINDOWS = [
-    (1440, 900, "no-preference", EVERY_SCENE),
-    (820, 1180, "reduce", ["the opening"]),
-    (360, 740, "no-preference", ["the opening", "year 30", "a stack", "a tune being made"]),
-    (844, 390, "reduce", ["year 30", "a stack"]),
+    (Device(1440, 900), "no-preference", EVERY_SCENE),
+    (Device(820, 1180), "reduce", ["the opening"]),
+    (Device(360, 740), "no-preference", ["the opening", "year 30", "a stack", "a tune being made"]),
+    (Device(844, 390), "reduce", ["year 30", "a stack"]),
 ]
 
 # For each level of red, green or blue, how it shows at each gloss.
@@ -51,7 +48,7 @@ def is_one_color(channel, pixels, gloss):
 
 
 def canvas_faults(tab, tiles):
-    image = base64.b64decode(tab.run("probe.pixels"))
+    image = base64.b64decode(tab.run("recoloring.pixels"))
     *channels, opacity = (image[first::4] for first in range(4))
     if opacity != b"\xff" * sum(len(pixels) for pixels, _ in tiles):
         return ["the canvas isn't just covered by the wall's tiles"]
@@ -60,8 +57,8 @@ def canvas_faults(tab, tiles):
 
 
 def screen_faults(tab, bare_tab):
-    layout = tab.run("probe.layout")
-    bare_tab.run("bare.show", tab.run("probe.png"), layout)
+    layout = tab.run("recoloring.layout")
+    bare_tab.run("bare.show", tab.run("recoloring.png"), layout)
     shots = [it.call("Page.captureScreenshot", optimizeForSpeed=True) for it in (tab, bare_tab)]
     found = bare_tab.run("bare.compare", *(shot["data"] for shot in shots), layout)
 
@@ -71,27 +68,19 @@ def screen_faults(tab, bare_tab):
     return ["{share:.2%} of the wall isn't as on a bare canvas, by up to {worst}".format(**found)]
 
 
-def open_tab(browser, width, height):
-    tab = chromium.Tab(browser)
-    tab.resize(width, height)
-    return tab
-
-
-def check_window(browser, site, tiles, width, height, motion, scenes):
-    bare_tab, tab = open_tab(browser, width, height), open_tab(browser, width, height)
-    bare_tab.visit("data:text/html,<!doctype html>", BARE_CANVAS)
-    wish = {"name": "prefers-reduced-motion", "value": motion}
-    tab.call("Emulation.setEmulatedMedia", features=[wish])
-    tab.visit(site + "?seed=7", PROBE)
+def check_window(browser, site, tiles, device, motion, scenes):
+    bare_tab = open_tab(browser, "data:text/html,<!doctype html>", "bare_canvas.js", device)
+    tab = open_tab(browser, site + "?seed=7", "recoloring.js", device, motion)
     for scene in scenes:
-        tab.run("probe.show", scene)
+        tab.run("recoloring.show", scene)
 
         # The pointer rests on the wall, clear of the songs, in case a style waits for it.
-        frame = tab.run("probe.layout")["frame"]
+        frame = tab.run("recoloring.layout")["frame"]
         tab.call("Input.dispatchMouseEvent", type="mouseMoved", x=frame["x"] + 20, y=frame["y"] + 20)
-        faults = canvas_faults(tab, tiles) + screen_faults(tab, bare_tab) + tab.run("probe.faults")
+        faults = canvas_faults(tab, tiles) + screen_faults(tab, bare_tab)
+        faults += tab.run("recoloring.faults")
         if faults:
-            sys.exit(f"At {width}x{height}, in {scene}: {'; '.join(faults)}")
+            sys.exit(f"At {device}, in {scene}: {'; '.join(faults)}")
 
 
 def main():

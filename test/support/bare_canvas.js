@@ -1,19 +1,7 @@
 // Runs in an empty tab, with no style sheet. It shows how the page's canvas ought to look.
 {
-  const painted = async png => {
-    const image = new Image();
-    image.src = `data:image/png;base64,${png}`;
-    await image.decode();
-    const canvas = document.createElement("canvas");
-    [canvas.width, canvas.height] = [image.width, image.height];
-    canvas.getContext("2d").drawImage(image, 0, 0);
-    return canvas;
-  };
-
-  const pixelsOf = async png => {
-    const pen = (await painted(png)).getContext("2d");
-    return pen.getImageData(0, 0, innerWidth, innerHeight).data;
-  };
+  const { decode, pixelsOf } = driver;
+  const windowIn = async png => pixelsOf(await decode(png), 0, 0, innerWidth, innerHeight);
 
   // How far inside a box a pixel's middle is, across and down.
   const depths = (box, x, y) => [
@@ -25,7 +13,7 @@
 
   window.bare = {
     async show(png, { frame, slid }) {
-      const canvas = await painted(png);
+      const canvas = await decode(png);
       const place = { left: frame.left - slid, top: frame.top, height: frame.height };
       canvas.style.position = "fixed";
       for (const side in place) canvas.style[side] = `${place[side]}px`;
@@ -34,7 +22,7 @@
 
     // Compares the frame in two screenshots, but for its edge, its corners and any words on it.
     async compare(onePng, otherPng, { frame, words }) {
-      const [one, other] = [await pixelsOf(onePng), await pixelsOf(otherPng)];
+      const [one, other] = [await windowIn(onePng), await windowIn(otherPng)];
       let changed = 0, worst = 0;
       for (let i = 0; i < innerWidth * innerHeight; i++) {
         const gap = part => Math.abs(one[i * 4 + part] - other[i * 4 + part]);

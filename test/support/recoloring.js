@@ -1,12 +1,10 @@
-// Runs in the page before the page's own script. It notes what's drawn, and works the controls.
+// Notes what the page draws, and brings up each scene that recoloring.py looks at.
 {
-  const one = selector => document.querySelector(selector);
-  const all = selector => [...document.querySelectorAll(selector)];
+  const { one, all, control, boxOf, lettersOf, until, pixelsOf, press, slideTo } = driver;
 
   // The pen may make an image and put the whole of it in place. Any other use is a fault.
   const faults = new Set();
   const pen = CanvasRenderingContext2D.prototype;
-  const { getImageData } = pen;
   let pictures = 0;
   for (const [name, { value }] of Object.entries(Object.getOwnPropertyDescriptors(pen))) {
     if (typeof value != "function" || name == "createImageData") continue;
@@ -26,25 +24,6 @@
     });
   }
 
-  const boxOf = thing => thing.getBoundingClientRect().toJSON();
-
-  const boxOfWords = element => {
-    const words = document.createRange();
-    words.selectNodeContents(element);
-    return boxOf(words);
-  };
-
-  const pixelsOf = canvas =>
-    getImageData.call(canvas.getContext("2d"), 0, 0, canvas.width, canvas.height).data;
-
-  const until = async condition => {
-    const deadline = performance.now() + 120_000;
-    while (!condition()) {
-      if (performance.now() > deadline) throw Error(`this never came true: ${condition}`);
-      await new Promise(requestAnimationFrame);
-    }
-  };
-
   // Waits for the canvas to stop changing.
   const settle = async () => {
     let last, stillFrames;
@@ -55,22 +34,15 @@
     });
   };
 
-  const button = name => all("button").find(it => (it.ariaLabel ?? it.textContent) == name);
-
-  const playUntil = async (control, condition) => {
-    button(control)?.click();
-    await until(() => button("Pause") && condition());
-    button("Pause").click();
-  };
-
-  const skipTo = day => {
-    one("input").value = day;
-    one("input").dispatchEvent(new Event("input", { bubbles: true }));
+  const playUntil = async (name, condition) => {
+    control(name)?.click();
+    await until(() => control("Pause") && condition());
+    press("Pause");
   };
 
   // It goes by the average, since there are stars.
   const isSkyDark = () => {
-    const sky = getImageData.call(one("canvas").getContext("2d"), 1000, 100, 200, 20).data;
+    const sky = pixelsOf(one("canvas"), 1000, 100, 200, 20);
     const greens = sky.filter((_, i) => i % 4 == 1);
     return greens.reduce((sum, level) => sum + level) / greens.length < 60;
   };
@@ -80,23 +52,23 @@
     "the opening": () => playUntil("Play", () => true),
     "a moonlit night": () => playUntil("Hurry", isSkyDark),
     "a misty dawn": () => playUntil("Play", () => all(".song").length > 1 && !isSkyDark()),
-    "a wet winter": () => skipTo(10),
-    "year 30": () => skipTo(33),
+    "a wet winter": () => slideTo(10),
+    "year 30": () => slideTo(33),
     "a stack": () => {
-      button("The jackhammer, as Banksia sings it").click();
+      press("The jackhammer, as Banksia sings it");
       return until(() => one(".who"));
     },
     "a tune being made": async () => {
-      button("Back to the gully").click();
-      await until(() => button("Whistle"));
-      button("Whistle").click();
+      press("Back to the gully");
+      await until(() => control("Whistle"));
+      press("Whistle");
       await until(() => one(".beat"));
       all(".beat").forEach((beat, i) => { for (let n = 0; n < i % 4; n++) beat.click(); });
-      await until(() => button("Beat 12, high"));
+      await until(() => control("Beat 12, high"));
     },
   };
 
-  window.probe = {
+  window.recoloring = {
     faults: () => [...faults],
 
     async show(scene) {
@@ -108,7 +80,7 @@
     layout: () => ({
       frame: boxOf(one(".frame")),
       slid: one(".frame").scrollLeft,
-      words: all(".who, .what").map(boxOfWords),
+      words: all(".who, .what").map(label => boxOf(lettersOf(label))),
     }),
 
     // What's on the canvas itself, in base 64.
