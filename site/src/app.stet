@@ -90,7 +90,7 @@ view Page() {
           <Narration/>
           <Controls/>
         }
-        :stack(shown) => <AboutSong shown={shown}/>
+        :stack(shown) => <AboutSong sung={shown.touched}/>
         :beats(beats) => <Composer beats={beats}/>
       }
     </footer>

@@ -3,8 +3,9 @@ import ./composer
 import ./labels
 import ./narrator
 import ./rules/calendar
-import ./scene/stack { Stack }
+import ./scene/ribbon { Ribbon }
 import ./state/address
+import ./state/ancestry
 import ./state/draft
 import ./state/panel
 import ./state/player
@@ -60,20 +61,19 @@ pub view Controls() {
 }
 
 // This takes the place of the narration and the controls while a song's ancestors are showing.
-pub view AboutSong(shown: Stack) {
+pub view AboutSong(sung: Ribbon) {
   live is_reciting = sound.sounding_row is not none
-  live sung = shown.touched
 
   <div class="words">
-    <p class="caption">{labels.title(@sung.telling)}</p>
-    <p class="aside">{labels.summary(player.tale.chronicle, @sung.id)}</p>
+    <p class="caption">{labels.title(sung.telling)}</p>
+    <p class="aside">{labels.summary(player.tale.chronicle, sung.id)}</p>
   </div>
   <div class="controls">
-    <button on.click={if @is_reciting { sound.hush() } else { sound.recite(shown.rows) }}>
+    <button on.click={if @is_reciting { sound.hush() } else { ancestry.hear() }}>
       <Icon name={if @is_reciting { icons.square } else { icons.volume_2 }}/>
       if @is_reciting {
         "Stop"
-      } else if @sung.telling.retelling is none {
+      } else if sung.telling.retelling is none {
         "Hear it"
       } else {
         "Hear it change"

@@ -1,4 +1,4 @@
-// Opens a touched song's stack of ancestors, and turns its pages.
+// Opens a touched song's stack of ancestors, turns its pages, and plays it.
 import ../scene/ribbon { Ribbon }
 import ../scene/stack { Stack }
 import ./panel
@@ -24,4 +24,9 @@ pub fn turn_page(step: Int) {
   shown = panel.open_stack else return
   sound.hush()
   panel.show_stack(Stack(player.tale.chronicle, shown.touched, shown.page + step))
+}
+
+pub fn hear() {
+  shown = panel.open_stack else return
+  sound.recite(shown.rows)
 }
