@@ -12,7 +12,7 @@ With Stet and Node 22.15 or later, run this in the project's folder:
 
 Open <http://127.0.0.1:8080/?seed=7>. It's "Autumn, year 1", the jackhammer's orange ribbon hangs over the road, and the caption says "A road crew has come to the gully. Wattle the lyrebird listens."
 
-Press **Pause**, and drag the slider to its end, which is year 30. Touch the long green ribbon with one orange square, in front of the left bird's beak. Its ancestors unroll beneath it, and it's said to be "53 retellings, 6 birds and 15 swaps away from the machine."
+Press **Pause**, and drag the slider to its end, which is year 30. Touch the long green ribbon with one orange square, in front of the bird's beak. Its ancestors unroll beneath it, and it's said to be "53 retellings, 6 birds and 15 swaps away from the machine."
 
 These commands check the page and release it:
 
@@ -36,7 +36,7 @@ A bold rule that ends in "(proved)" holds for every seed and whistle, however lo
 
 A song has one tile to a beat, and a silent beat is a rest. A retelling is a bird's copy of a song.
 
-- **A bird sings only what he has heard. He copies an earlier song, and any swapped tile comes from the creek or the rain, on days when he was in the gully (proved).** So only the first bird copies a machine itself, and no song takes a tile from another machine or from the whistle.
+- **A bird sings only what he has heard. He copies an earlier song, and any swapped tile comes from the creek or the rain, on days when he was in the gully. So only the first bird copies a machine itself, and no song takes a tile from another machine or from the whistle (proved).**
 - **Each retelling changes at most one tile (proved).**
 - **A song keeps its original rhythm, and at least one of its original tiles (proved).**
 - The elder sings at every dawn after the first, most in winter, and leaves out the truck in summer. From his second day on, a young bird copies the first one or two of those songs.
@@ -45,7 +45,7 @@ A song has one tile to a beat, and a silent beat is a rest. A retelling is a bir
 
 ### A young bird's first try
 
-- **On his first day a young bird has one try, unless he comes in summer. It's an exact copy of the last reversing truck sung on the mound that morning, and nobody ever copies it (proved).**
+- **A young bird who doesn't come in summer has just one try on his first day. It's an exact copy of the last reversing truck sung on the mound that morning, and nobody ever copies it (proved).**
 - Every second bird comes in summer and only listens, as Myrtle, Sassafras and Banksia do. Bracken, in year 7, is the first to have a try.
 - The try comes after all of the elder's songs, and rests where the young bird's first song always does. As it begins, the caption changes from "has come to listen" to "tries the reversing truck" for the rest of the day.
 
@@ -53,7 +53,7 @@ A song has one tile to a beat, and a silent beat is a rest. A retelling is a bir
 
 - **Whistle** opens twelve beats, which hold the story's whistle, or else rests. Each press steps a beat through low, middle, high and rest, and the three notes are violets. The wall shows the tune over a dimmed gully, whose songs can't be touched.
 - **Hear it** plays the tune, and **Cancel** or Escape changes nothing.
-- **Whistle it** needs three notes, and a day no later than 999, which is in year 996. After that the beats still open, and the line beneath them and the tooltip on **Whistle** say why it's too late.
+- **Whistle it** needs three notes, and a day no later than 999, which is in year 996. Past that day the beats still open, and the line beneath them and the tooltip on **Whistle** say why it's too late.
 - The whistle becomes the last sound of the day that's showing. The story plays on from there, or shows that noon if it's paused.
 - **A story has one whistle at most, and nothing is left of one that's replaced or taken back (proved).** Only a saved address brings it back. **Take it back** shows when there's a whistle, and lands at noon of the day that's showing.
 - A whistle changes no other song, swap or rain, and moves no other ribbon.
@@ -106,7 +106,7 @@ The top of `site/style.css` lists the five layouts. Sizes here are in pixels.
 - The words are beside the controls from 1280x800 up, and above them in a smaller window. From 1024x600 up, with ordinary text, the whole page shows without scrolling.
 - A phone on its side, from 608 wide and 336 to 480 high, shows the wall's full height beside the words and the controls, even with a stack open. A shorter one scrolls.
 - On a narrow screen the wall slides sideways, and slides by itself to each day's songs and singers. On an upright phone their wings are mostly off the screen.
-- In a small window, a touched song comes into view with as many ancestors as fit, and stays there when the phone is turned.
+- A short window scrolls to a stack or the beats. In any small window, a touched song comes into view with as many ancestors as fit, and stays there when the phone is turned.
 - With forced colors, a note stands on a bar that's taller for a higher note, and a rest has a dashed edge and no bar. The slider shows its track, and **Hurry** and **Sound** are filled in when they're on.
 
 These hold from 360 pixels wide:

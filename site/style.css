@@ -29,7 +29,7 @@ html, body { background: var(--night); }
 /* The wall is twice as wide as it's high, and as large as the window has room for. Its place and
    size depend on the window alone, and not on the words or on whether there's a scrollbar. */
 main {
-  --words: 3.2rem; /* The beats and one line, which is a little more than two lines. */
+  --words: 3.2rem; /* This is room for two lines, or for the beats and one. */
   --control-rows: 1;
   --footer: calc(var(--words) + var(--control-rows) * (0.6rem + var(--control-height)));
   --width: min(100vw - 2rem, max(2 * (100dvh - 5.5rem - var(--footer)), 50rem));
